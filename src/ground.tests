@@ -1,0 +1,43 @@
+fn rect(text: Str) -> Rect {
+  Rect.read(text) else panic("the test's rectangle is malformed")
+}
+
+test "a rectangle is read in metres" {
+  expect rect("2,3.5,1.25x4") == Rect { west: 200, south: 350, east: 325, north: 750 }
+  expect "{rect("10.00,0,1.20x100")}" == "10,0,1.2x100"
+}
+
+test "a malformed rectangle is refused, and never rounded" {
+  text = each(
+    "",
+    "1,2",
+    "1,2,3",
+    "1,2,3x",
+    "1,2,3x4x5",
+    "1,2,3x4,5",
+    "1,2,0x4",
+    "-1,2,3x4",
+    "1,2,-3x4",
+    "1,2,3.001x4",
+    "9999,0,2x2",
+    "0,0,99999999999999999999x1",
+  )
+
+  expect Rect.read(text) is none
+}
+
+test "every rectangle reads back as it was written" (area: Rect) {
+  expect Rect.read("{area}") == area
+}
+
+test "neighbours don't overlap until they share a centimetre" {
+  expect not rect("0,0,1x1").overlaps(rect(each("1,0,1x1", "0,1,1x1", "1,1,1x1")))
+  expect rect("0,0,1x1").overlaps(rect("0.99,0.99,1x1"))
+  expect rect("0,2,5x1").overlaps(rect("2,0,1x5"))
+}
+
+test "a rectangle contains what reaches its edges, and no more" {
+  bed = rect("1,1,2x2")
+  expect bed.contains(bed)
+  expect not bed.contains(rect(each("0.99,1,1x1", "1,0.99,1x1", "2,2,1.01x1", "2,2,1x1.01")))
+}

@@ -37,6 +37,11 @@ pub fn Rect.contains(self, inner: Rect) -> Bool {
 
 pub fn Rect.shape(self) -> Shape { Shape { width: @east - @west, length: @north - @south } }
 
+// Whether the area is on a plot of this shape.
+pub fn Shape.has_room_for(self, area: Rect) -> Bool {
+  area.east <= @width and area.north <= @length
+}
+
 // Returns none if the rectangle would reach past the largest plot.
 pub fn Shape.at(self, west: Centimetres, south: Centimetres) -> Rect? {
   east = try Centimetres.of(west + @width)

@@ -1,0 +1,24 @@
+// What can be typed. The comments on these types are the program's --help.
+import cli
+import ./ground { Rect, Shape }
+import ./name { Name }
+
+// Remembers what grew on each patch of a garden, and advises where crops can go.
+// An AREA is X,Y,WIDTHxLENGTH in metres from the plot's south-west corner, such as 2,3,1.2x4.
+pub data Options {
+  file: cli.File?,  // the garden's file, if it isn't garden.json
+  command: Command,
+}
+
+pub Options is cli.Cli { file as "-f --file FILE", command as "COMMAND" }
+
+pub type Command =
+  | init(size: Shape)    // start a garden on a plot of this size, such as 20x30
+  | resize(size: Shape)  // change the size of the plot
+  | bed(BedCommand)      // draw, rename or erase a bed
+  | beds                 // list the beds
+
+pub type BedCommand =
+  | draw(name: Name, area: Rect)        // draw a bed, or redraw it somewhere else
+  | rename(name: Name, new_name: Name)  // rename a bed
+  | erase(name: Name)                   // erase a bed, and keep the history of its ground

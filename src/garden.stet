@@ -1,0 +1,46 @@
+// Everything that's remembered about one garden, and the only ways to change it.
+import json { Json }
+import ./ground { Rect, Shape }
+import ./name { Name }
+import ./refusal { Refusal }
+
+pub type Garden { pub readonly plot: Shape, pub readonly beds: Map<Name, Rect> = Map() }
+
+pub Garden is Json { is_saved = true }
+
+pub fn Garden.new(plot: Shape) -> Garden { Garden { plot } }
+
+pub fn Garden.resize(edit self, plot: Shape) {
+  for name, area in @beds {
+    if not plot.has_room_for(area) { fail Refusal.bed_left_outside(name) }
+  }
+
+  @plot = plot
+}
+
+fn Garden.check_on_plot(self, area: Rect) {
+  if not @plot.has_room_for(area) { fail Refusal.off_plot(area, @plot) }
+}
+
+pub fn Garden.bed(self, name: Name) -> Rect { @beds.get(name) else fail Refusal.no_bed(name) }
+
+// Draws a new bed, or redraws the one with this name.
+pub fn Garden.draw_bed(edit self, name: Name, area: Rect) {
+  @check_on_plot(area)
+  @beds[name] = area
+}
+
+pub fn Garden.rename_bed(edit self, name: Name, new_name: Name) {
+  claim if succeeds {
+    @beds.get(new_name) == (old @beds).get(name) and not @beds.has(name)
+  }
+
+  area = @bed(name)
+  if @beds.has(new_name) { fail Refusal.bed_name_taken(new_name) }
+  @erase_bed(name)
+  @beds[new_name] = area
+}
+
+pub fn Garden.erase_bed(edit self, name: Name) {
+  _ = @beds.swap_remove(name) else fail Refusal.no_bed(name)
+}

@@ -1,0 +1,90 @@
+// These tests run the real main on a simulated machine, where today is 2027-03-01.
+import server/scenarios {
+  CommandResult, check_all_or_nothing, check_concurrent, read_file, run_command, write_file,
+}
+
+// Runs a command that has to succeed, and returns what it printed.
+fn run(arguments: Str) -> Text {
+  outcome = run_command(arguments)
+  expect outcome == CommandResult { stdout: outcome.stdout }
+  outcome.stdout
+}
+
+// Runs a command that has to be refused and change nothing, and returns the reason.
+fn refusal(arguments: Str) -> Text {
+  saved = read_file("garden.json")
+  outcome = run_command(arguments)
+  expect outcome == CommandResult { exit_code: 1, stderr: outcome.stderr }
+  expect read_file("garden.json") == saved
+  outcome.stderr.trim_prefix("garden: ").trim_suffix("\n")
+}
+
+fn lines(texts: [Str]) -> Text { texts.join("\n") + "\n" }
+
+// Starts with three beds side by side.
+fn with_garden(scene: fn()) {
+  scenarios.run(main, autostart: false, () => {
+    _ = run("init 20x30")
+    _ = run("bed draw west 0,0,2x4")
+    _ = run("bed draw middle 2,0,2x4")
+    _ = run("bed draw east 4,0,2x4")
+    scene()
+  })
+}
+
+test "beds are drawn, redrawn, renamed and erased" with scenarios {
+  with_garden(() => {
+    expect run("bed draw West 0,0,1.5x4")
+      == "Redrew 'west' at 0,0,1.5x4. It was at 0,0,2x4, where that ground's history stays.\n"
+    expect run("bed rename east 'У бани'") == "Renamed 'east' to 'у бани'.\n"
+    _ = run("bed erase middle")
+    expect run("beds")
+      == lines(["Beds on the plot of 20x30 metres:", "  west    0,0,1.5x4", "  у бани  4,0,2x4"])
+  })
+}
+
+test "a bed has to be on the plot, and have a name of its own" with scenarios {
+  with_garden(() => {
+    expect refusal("bed draw far 19,0,1.01x1")
+      == "19,0,1.01x1 reaches outside the plot, which is 20x30"
+    expect refusal("bed rename east west") == "there's already a bed called 'west'"
+    expect refusal("bed erase north") == "there's no bed called 'north' (see `garden beds`)"
+    expect refusal("resize 5x30") == "the bed 'east' would be outside the plot"
+    expect run("resize 21x30") == "The plot is now 21x30 metres.\n"
+    expect run("bed draw far 19,0,1.01x1") == "Drew 'far' at 19,0,1.01x1.\n"
+    expect run_command("bed draw far 1,2,3").exit_code == 2
+  })
+}
+
+test "a missing, existing or damaged file is never replaced" with scenarios {
+  with_garden(() => {
+    saved = read_file("garden.json")
+    expect run_command("init 1x1").exit_code == 3
+    expect run_command("--file other.json bed draw a 0,0,1x1").exit_code == 3
+    expect read_file("other.json") is none
+    _ = run("--file other.json init 1x1")
+    expect read_file("garden.json") == saved
+
+    write_file("garden.json", `{"plot":`)
+    expect run_command("bed draw a 0,0,1x1").exit_code == 3
+    expect read_file("garden.json") == `{"plot":`
+  })
+}
+
+table Concurrent | arguments: Str {
+  draw           | "bed draw west 0,5,2x4"
+  rename         | "bed rename west gate"
+  resize         | "resize 20x5"
+  list           | "beds"
+}
+
+test "two commands at once act as if one ran after the other" (
+  first: Concurrent,
+  second: Concurrent,
+) with scenarios {
+  with_garden(() => check_concurrent(first.arguments, second.arguments))
+}
+
+test "whatever fails, the garden is the old one or the new one" with scenarios {
+  with_garden(() => check_all_or_nothing("bed draw west 0,5,2x4"))
+}

@@ -1,0 +1,21 @@
+// Lays out the answers for a terminal.
+import unicode
+import ./garden { Garden }
+
+// Lines the rows up in columns, indented under a heading.
+fn section(heading: Str, rows: [List<Text>]) -> Text {
+  "{heading}\n" + unicode.format_table(rows, []).lines().map(line => "  {line}\n").join("")
+}
+
+pub fn beds(garden: Garden) -> Text {
+  if garden.beds.is_empty() {
+    return "The plot is {garden.plot} metres, and has no beds yet.\n"
+  }
+
+  var rows = List<List<Text>>()
+  for bed in garden.beds.entry_list().sorted_by(bed => bed.key) {
+    rows.push(["{bed.key}", "{bed.value}"])
+  }
+
+  section("Beds on the plot of {garden.plot} metres:", rows)
+}

@@ -1,0 +1,43 @@
+// Keeps the garden in one JSON file. A save replaces the whole file or leaves it as it was.
+import io
+import json
+import ./garden { Garden }
+
+pub type Problem = missing | exists | damaged(json.Error)
+
+pub Problem is Shown {
+  fn text(self) -> Text {
+    match self {
+      :missing => "there's no garden here yet: start one with `garden init`, or name its --file"
+      :exists => "the garden's file already exists, and was left as it is"
+      :damaged(e) => "the garden's file can't be understood, and was left as it is: {e}"
+    }
+  }
+}
+
+fn encode(garden: Garden) -> List<u8> { concat([json.pretty(json.encode(garden)), "\n"]) }
+
+fn decode(saved: [u8]) -> Garden {
+  json.decode_saved<Garden>(saved) catch e { fail Problem.damaged(e) }
+}
+
+pub fn create(path: Path, garden: Garden) {
+  io.save_new(path, encode(garden)) catch io.Error { reason: :exists, .. } { fail Problem.exists }
+}
+
+pub fn load(path: Path) -> Garden {
+  decode(io.read(path) catch io.Error { reason: :missing, .. } { fail Problem.missing })
+}
+
+// Applies a change and saves it, while other runs wait. Returns the change's reply, which is then
+// safe to show. If the change fails, nothing is saved.
+pub fn change<E>(path: Path, apply: pure fn(edit Garden) -> Text fails E) -> Text {
+  var reply = ""
+  io.update(path, saved => {
+    var garden = decode(saved else fail Problem.missing)
+    reply = apply(edit garden)
+    encode(garden)
+  })
+
+  reply
+}

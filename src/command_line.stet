@@ -1,5 +1,7 @@
 // What can be typed. The comments on these types are the program's --help.
 import cli
+import ./calendar { Years }
+import ./crops { Appetite, Habit }
 import ./ground { Rect, Shape }
 import ./name { Name }
 
@@ -13,12 +15,28 @@ pub data Options {
 pub Options is cli.Cli { file as "-f --file FILE", command as "COMMAND" }
 
 pub type Command =
-  | init(size: Shape)    // start a garden on a plot of this size, such as 20x30
+  | init(size: Shape)  // start a garden on a plot of this size, such as 20x30
   | resize(size: Shape)  // change the size of the plot
-  | bed(BedCommand)      // draw, rename or erase a bed
-  | beds                 // list the beds
+  | bed(BedCommand)  // draw, rename or erase a bed
+  | beds  // list the beds
+  | crop(name: Name, family: Name, CropOptions)  // add a crop, or change one
+  | rest(family: Name, years: Years, RestOptions)  // set how long ground rests from a plant family
+  | crops  // list the families, their rest periods and their crops
 
 pub type BedCommand =
   | draw(name: Name, area: Rect)        // draw a bed, or redraw it somewhere else
   | rename(name: Name, new_name: Name)  // rename a bed
   | erase(name: Name)                   // erase a bed, and keep the history of its ground
+
+pub data CropOptions {
+  habit: Habit?,      // how long it stays (a new crop is annual)
+  manure: Appetite?,  // what it makes of fresh manure (a new crop ignores it)
+}
+
+pub CropOptions is cli.Cli { habit as "--habit", manure as "--manure" }
+
+pub data RestOptions {
+  new: Bool,  // add the family
+}
+
+pub RestOptions is cli.Cli

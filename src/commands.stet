@@ -1,6 +1,8 @@
 // Carries out each command, and returns what to print.
-import ./command_line { BedCommand, Command }
+import ./command_line { BedCommand, Command, CropOptions }
+import ./crops { Crop }
 import ./garden { Garden }
+import ./name { Name }
 import ./report
 import ./store
 
@@ -16,6 +18,13 @@ pub fn run(command: Command, path: Path) -> Text {
     })
     :bed(change) => store.change(path, garden => change_bed(edit garden, change))
     :beds => report.beds(store.load(path))
+    :crop(name, family, options) =>
+      store.change(path, garden => define_crop(edit garden, name, family, options))
+    :rest(family, years, options) => store.change(path, garden => {
+      garden.set_rest(family, years, options.new)
+      "Ground now rests {years.with_noun("year", "years")} from the {family} family.\n"
+    })
+    :crops => report.crops(store.load(path))
   }
 }
 
@@ -41,4 +50,18 @@ fn change_bed(edit garden: Garden, change: BedCommand) -> Text {
       "Erased '{name}'. It was at {area}, where that ground's history stays.\n"
     }
   }
+}
+
+// A crop that's already known keeps whatever the options leave out.
+fn define_crop(edit garden: Garden, name: Name, family: Name, options: CropOptions) -> Text {
+  known = garden.crops.first_where(crop => crop.name == name)
+  crop = Crop {
+    name,
+    family,
+    habit: options.habit else known?.habit else :annual,
+    manure: options.manure else known?.manure else :ignores,
+  }
+
+  garden.define_crop(crop)
+  "Saved {name}: {family} family, {crop.habit.name}, {crop.manure.name} fresh manure.\n"
 }

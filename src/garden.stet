@@ -1,14 +1,23 @@
 // Everything that's remembered about one garden, and the only ways to change it.
 import json { Json }
+import ./calendar { Years }
+import ./crops { Crop }
 import ./ground { Rect, Shape }
 import ./name { Name }
 import ./refusal { Refusal }
 
-pub type Garden { pub readonly plot: Shape, pub readonly beds: Map<Name, Rect> = Map() }
+pub type Garden {
+  pub readonly plot: Shape,
+  pub readonly beds: Map<Name, Rect>,
+  pub readonly rests: Map<Name, Years>,  // by plant family
+  pub readonly crops: List<Crop>,
+}
 
 pub Garden is Json { is_saved = true }
 
-pub fn Garden.new(plot: Shape) -> Garden { Garden { plot } }
+pub fn Garden.new(plot: Shape) -> Garden {
+  Garden { plot, beds: Map(), rests: crops.usual_rests(), crops: crops.common_crops() }
+}
 
 pub fn Garden.resize(edit self, plot: Shape) {
   for name, area in @beds {
@@ -43,4 +52,25 @@ pub fn Garden.rename_bed(edit self, name: Name, new_name: Name) {
 
 pub fn Garden.erase_bed(edit self, name: Name) {
   _ = @beds.swap_remove(name) else fail Refusal.no_bed(name)
+}
+
+pub fn Garden.rest(self, family: Name) -> Years {
+  @rests.get(family) else fail Refusal.no_family(family)
+}
+
+// A family has to be called new, or a mistyped name would seem to have changed a rest period.
+pub fn Garden.set_rest(edit self, family: Name, years: Years, may_be_new: Bool) {
+  if not may_be_new { _ = @rest(family) }
+  @rests[family] = years
+}
+
+pub fn Garden.crop(self, name: Name) -> Crop {
+  @crops.first_where(crop => crop.name == name) else fail Refusal.no_crop(name)
+}
+
+// Adds a crop, or replaces the one with its name.
+pub fn Garden.define_crop(edit self, crop: Crop) {
+  _ = @rest(crop.family)
+  @crops.retain(known => known.name != crop.name)
+  @crops.push(crop)
 }

@@ -56,6 +56,26 @@ test "a bed has to be on the plot, and have a name of its own" with scenarios {
   })
 }
 
+test "the gardener sets rest periods, and adds families and crops" with scenarios {
+  with_garden(() => {
+    expect run("rest nightshade 5") == "Ground now rests 5 years from the nightshade family.\n"
+    expect refusal("rest nightshades 5").starts_with("there's no family called 'nightshades'")
+    expect refusal("crop rhubarb buckwheat").starts_with("there's no family called 'buckwheat'")
+    _ = run("rest --new buckwheat 1")
+    _ = run("crop rhubarb buckwheat --habit perennial")
+    expect run("crop rhubarb buckwheat --manure likes")
+      == "Saved rhubarb: buckwheat family, perennial, likes fresh manure.\n"
+
+    listed = run("crops")
+    expect listed.contains("nightshade: rests 5 years\n")
+    expect listed.contains(
+      lines(["buckwheat: rests 1 year", "  rhubarb  perennial  likes fresh manure"]) + "carrot:"
+    )
+
+    expect run_command("rest nightshade -1").exit_code == 2
+  })
+}
+
 test "a missing, existing or damaged file is never replaced" with scenarios {
   with_garden(() => {
     saved = read_file("garden.json")

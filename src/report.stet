@@ -19,3 +19,17 @@ pub fn beds(garden: Garden) -> Text {
 
   section("Beds on the plot of {garden.plot} metres:", rows)
 }
+
+pub fn crops(garden: Garden) -> Text {
+  var output = ""
+  for family in garden.rests.keys().sorted() {
+    var rows = List<List<Text>>()
+    for crop in garden.crops.filter(crop => crop.family == family).sorted_by(crop => crop.name) {
+      rows.push(["{crop.name}", crop.habit.name, "{crop.manure.name} fresh manure"])
+    }
+
+    output += section("{family}: rests {garden.rest(family).with_noun("year", "years")}", rows)
+  }
+
+  output
+}

@@ -7,6 +7,12 @@ import ./name { Name }
 // year. Berry bushes are perennials. So are strawberries, whose rows also grow old.
 pub type Habit = annual | winter | perennial | strawberry
 
+// Whether it stays until someone removes it.
+pub table Habit.is_lasting(self) -> Bool {
+  :annual or :winter        => false
+  :perennial or :strawberry => true
+}
+
 // What a crop makes of fresh manure.
 pub type Appetite = likes | ignores | dislikes
 

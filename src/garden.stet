@@ -4,14 +4,30 @@ import ./calendar { Years }
 import ./crops { Crop }
 import ./ground { Rect, Shape }
 import ./name { Name }
+import ./record { Record }
 import ./refusal { Refusal }
+import ./stay { Stay }
 
 pub type Garden {
   pub readonly plot: Shape,
   pub readonly beds: Map<Name, Rect>,
   pub readonly rests: Map<Name, Years>,  // by plant family
   pub readonly crops: List<Crop>,
+  pub readonly records: List<Record> = [],
 }
+  claim every i in 0..@records.size { @records[i].number == i + 1 }
+
+  // Plantings never overlap in space and time.
+  // allow(slow-guard): a lifetime of gardening is a few thousand records.
+  claim every i in 0..@records.size {
+    every j in 0..i { not @records[i].clashes_with(@records[j]) }
+  }
+
+  // Nothing that's done to beds, crops or the plot touches what has been recorded.
+  claim every method {
+    @records.size >= (old @records).size
+      and every i in 0..(old @records).size { @records[i] == (old @records)[i] }
+  }
 
 pub Garden is Json { is_saved = true }
 
@@ -22,6 +38,12 @@ pub fn Garden.new(plot: Shape) -> Garden {
 pub fn Garden.resize(edit self, plot: Shape) {
   for name, area in @beds {
     if not plot.has_room_for(area) { fail Refusal.bed_left_outside(name) }
+  }
+
+  for record in @records {
+    if not record.is_struck and not plot.has_room_for(record.area) {
+      fail Refusal.record_left_outside(record)
+    }
   }
 
   @plot = plot
@@ -68,9 +90,52 @@ pub fn Garden.crop(self, name: Name) -> Crop {
   @crops.first_where(crop => crop.name == name) else fail Refusal.no_crop(name)
 }
 
-// Adds a crop, or replaces the one with its name.
+// Adds a crop, or replaces the one with its name. Once it has been planted, a new family or habit
+// would set the advice at odds with its history.
 pub fn Garden.define_crop(edit self, crop: Crop) {
   _ = @rest(crop.family)
+  for record in @records {
+    if record.is_planting() and record.event is :planting(planted) and planted.name == crop.name {
+      if (planted.family, planted.habit) != (crop.family, crop.habit) {
+        fail Refusal.crop_on_record(record)
+      }
+    }
+  }
+
   @crops.retain(known => known.name != crop.name)
   @crops.push(crop)
+}
+
+pub fn Garden.plant(edit self, stay: Stay, area: Rect, note: Text? = none) -> Record {
+  claim if succeeds {
+    result.is_planting()
+      and result.event == :planting(stay.crop)
+      and result.span == stay.span
+      and result.area == area
+  }
+
+  claim @records == if succeeds { old @records + [result] } else { old @records }
+
+  @add(Record {
+    number: @records.size + 1,
+    event: :planting(stay.crop),
+    area,
+    span: stay.span,
+    note,
+  })
+}
+
+fn Garden.add(edit self, record: Record) -> Record {
+  require record.number == @records.size + 1
+  claim succeeds
+    == (@plot.has_room_for(record.area)
+      and not (old @records).any(other => record.clashes_with(other)))
+
+  @check_on_plot(record.area)
+  if @records.first_where(other => record.clashes_with(other)) is some(other) {
+    fail Refusal.occupied(other)
+  }
+
+  @records.push(record)
+  record
 }

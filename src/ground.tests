@@ -1,6 +1,4 @@
-fn rect(text: Str) -> Rect {
-  Rect.read(text) else panic("the test's rectangle is malformed")
-}
+import ./samples { rect }
 
 test "a rectangle is read in metres" {
   expect rect("2,3.5,1.25x4") == Rect { west: 200, south: 350, east: 325, north: 750 }

@@ -1,6 +1,8 @@
 // The reasons that a command is turned down, in the gardener's words.
+import time { Date }
 import ./ground { Rect, Shape }
 import ./name { Name }
+import ./record { Record }
 
 pub type Refusal =
   | off_plot(area: Rect, plot: Shape)
@@ -9,6 +11,11 @@ pub type Refusal =
   | bed_name_taken(Name)
   | no_family(Name)
   | no_crop(Name)
+  | crop_on_record(Record)
+  | record_left_outside(Record)
+  | occupied(Record)
+  | ends_too_soon(from: Date)
+  | removal_in_future(crop: Name)
 
 pub Refusal is Shown {
   fn text(self) -> Text {
@@ -21,6 +28,13 @@ pub Refusal is Shown {
         "there's no family called '{name}' (see `garden crops`, or add it with `garden rest --new`)"
       :no_crop(name) =>
         "there's no crop called '{name}' (see `garden crops`, or add it with `garden crop`)"
+      :crop_on_record(record) =>
+        "the crop's family and habit can't change while it's on record: {record}"
+      :record_left_outside(record) => "a record would be outside the plot: {record}"
+      :occupied(record) => "that ground is taken by {record}"
+      :ends_too_soon(from) => "it has to end after {from}, the day that it starts"
+      :removal_in_future(crop) =>
+        "{crop} stays until it has really been removed, so that date can't be in the future"
     }
   }
 }

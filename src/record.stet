@@ -1,0 +1,46 @@
+// One thing that happened to a rectangle of ground. It names no bed, so beds can change freely.
+import json { Json }
+import time { Date }
+import ./calendar { Span }
+import ./crops { Crop }
+import ./ground { Rect }
+
+pub type Event = planting(Crop)
+
+pub data Record {
+  number: Int,
+  event: Event,
+  area: Rect,
+  span: Span,
+  note: Text? = none,
+  is_struck: Bool = false,  // A mistake stays in the file, and counts for nothing.
+}
+
+pub Record is Json
+
+// Whether this is a planting that has the square centimetre at x,y on that day.
+pub spec fn Record.grows_at(self, x: Int, y: Int, day: Date) -> Bool {
+  not @is_struck and @event is :planting(_) and @area.covers(x, y) and @span.has(day)
+}
+
+pub fn Record.is_planting(self) -> Bool { not @is_struck and @event is :planting(_) }
+
+pub fn Record.clashes_with(self, other: Record) -> Bool {
+  claim result
+    == any x: Int, y: Int, day: Date { @grows_at(x, y, day) and other.grows_at(x, y, day) }
+
+  @area.overlaps(other.area)
+    and @is_planting()
+    and other.is_planting()
+    and @span.overlaps(other.span)
+}
+
+pub fn Record.title(self) -> Text {
+  match @event {
+    :planting(crop) => "#{@number} {crop.name}"
+  }
+}
+
+pub Record is Shown {
+  fn text(self) -> Text { "{@title()} at {@area}, {@span}" }
+}

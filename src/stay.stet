@@ -1,0 +1,38 @@
+// How long a crop holds its ground.
+import time { Date }
+import ./calendar { Span }
+import ./crops { Crop, Habit }
+import ./refusal { Refusal }
+
+// A crop and its days in the ground, whether it's being recorded or only proposed.
+pub type Stay { pub readonly crop: Crop, pub readonly span: Span }
+
+pub fn Stay.new(crop: Crop, from: Date, until: Date?, today: Date) -> Stay {
+  claim if succeeds { result.crop == crop and result.span.from == from }
+  claim if succeeds and until is not none { result.span.until == until }
+
+  // A bush has no end but the one that it's given, on a day that has come.
+  claim if succeeds and crop.habit is :perennial | :strawberry {
+    result.span.until == until and not (until is some(end) and end > today)
+  }
+
+  if until is some(end) and crop.habit.is_lasting() and end > today {
+    fail Refusal.removal_in_future(crop.name)
+  }
+
+  end = until else season_end(crop.habit, from)
+  if not calendar.is_before(from, end) { fail Refusal.ends_too_soon(from) }
+  Stay { crop, span: Span { from, until: end } }
+}
+
+// Harvests often go unrecorded, so an annual is taken to stay until the New Year after its season.
+// That errs toward a longer rest.
+fn season_end(habit: Habit, planted: Date) -> Date? {
+  is_for_next_season = match habit {
+    :annual => planted.month >= 10
+    :winter => planted.month >= 8
+    :perennial | :strawberry => return none
+  }
+
+  Date.of(planted.year + if is_for_next_season { 2 } else { 1 }, 1, 1)
+}

@@ -1,12 +1,15 @@
 // What can be typed. The comments on these types are the program's --help.
 import cli
+import time { Date }
 import ./calendar { Years }
 import ./crops { Appetite, Habit }
 import ./ground { Rect, Shape }
 import ./name { Name }
+import ./place { Place }
 
 // Remembers what grew on each patch of a garden, and advises where crops can go.
 // An AREA is X,Y,WIDTHxLENGTH in metres from the plot's south-west corner, such as 2,3,1.2x4.
+// A PLACE is a bed's name or an AREA. A DATE is written 2027-05-10.
 pub data Options {
   file: cli.File?,  // the garden's file, if it isn't garden.json
   command: Command,
@@ -22,6 +25,8 @@ pub type Command =
   | crop(name: Name, family: Name, CropOptions)  // add a crop, or change one
   | rest(family: Name, years: Years, RestOptions)  // set how long ground rests from a plant family
   | crops  // list the families, their rest periods and their crops
+  | plant(crop: Name, place: Place, PlantOptions)  // record a planting
+  | history(place: Place?)  // list all that happened to the ground under a place, or the whole plot
 
 pub type BedCommand =
   | draw(name: Name, area: Rect)        // draw a bed, or redraw it somewhere else
@@ -40,3 +45,11 @@ pub data RestOptions {
 }
 
 pub RestOptions is cli.Cli
+
+pub data PlantOptions {
+  on: Date?,     // when it was planted, if not today
+  until: Date?,  // when it was cleared, or will be
+  note: Text?,   // anything to remember, such as the variety
+}
+
+pub PlantOptions is cli.Cli { on as "--on DATE", until as "--until DATE" }

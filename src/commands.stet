@@ -1,12 +1,15 @@
 // Carries out each command, and returns what to print.
-import ./command_line { BedCommand, Command, CropOptions }
+import time { Date }
+import ./command_line { BedCommand, Command, CropOptions, PlantOptions }
 import ./crops { Crop }
 import ./garden { Garden }
 import ./name { Name }
+import ./place { Place }
 import ./report
+import ./stay { Stay }
 import ./store
 
-pub fn run(command: Command, path: Path) -> Text {
+pub fn run(command: Command, path: Path, today: Date) -> Text {
   match command {
     :init(size) => {
       store.create(path, Garden(size))
@@ -25,6 +28,12 @@ pub fn run(command: Command, path: Path) -> Text {
       "Ground now rests {years.with_noun("year", "years")} from the {family} family.\n"
     })
     :crops => report.crops(store.load(path))
+    :plant(crop, place, options) =>
+      store.change(path, garden => plant(edit garden, crop, place, options, today))
+    :history(place) => {
+      garden = store.load(path)
+      report.history(garden, garden.locate(place else :area(garden.plot.whole())))
+    }
   }
 }
 
@@ -64,4 +73,16 @@ fn define_crop(edit garden: Garden, name: Name, family: Name, options: CropOptio
 
   garden.define_crop(crop)
   "Saved {name}: {family} family, {crop.habit.name}, {crop.manure.name} fresh manure.\n"
+}
+
+fn plant(
+  edit garden: Garden,
+  crop: Name,
+  place: Place,
+  options: PlantOptions,
+  today: Date,
+) -> Text {
+  stay = Stay(garden.crop(crop), options.on else today, options.until, today)
+  area = garden.locate(place)
+  "Recorded {garden.plant(stay, area, options.note)}.\n"
 }

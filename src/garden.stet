@@ -4,6 +4,7 @@ import ./calendar { Years }
 import ./crops { Crop }
 import ./ground { Rect, Shape }
 import ./name { Name }
+import ./place { Place }
 import ./record { Record }
 import ./refusal { Refusal }
 import ./stay { Stay }
@@ -54,6 +55,16 @@ fn Garden.check_on_plot(self, area: Rect) {
 }
 
 pub fn Garden.bed(self, name: Name) -> Rect { @beds.get(name) else fail Refusal.no_bed(name) }
+
+pub fn Garden.locate(self, place: Place) -> Rect {
+  match place {
+    :bed(name) => @bed(name)
+    :area(area) => {
+      @check_on_plot(area)
+      area
+    }
+  }
+}
 
 // Draws a new bed, or redraws the one with this name.
 pub fn Garden.draw_bed(edit self, name: Name, area: Rect) {
@@ -138,4 +149,19 @@ fn Garden.add(edit self, record: Record) -> Record {
 
   @records.push(record)
   record
+}
+
+// Everything that's recorded on any part of the area, oldest first.
+pub fn Garden.history(self, area: Rect) -> List<Record> {
+  claim every record in @records {
+    if not record.is_struck and record.area.overlaps(area) { result.has(record) }
+  }
+
+  claim every record in result {
+    @records.has(record) and not record.is_struck and record.area.overlaps(area)
+  }
+
+  @records
+    .filter(record => not record.is_struck and record.area.overlaps(area))
+    .sorted_by(record => record.span.from)
 }

@@ -31,11 +31,27 @@ pub fn Rect.overlaps(self, other: Rect) -> Bool {
   is_shared
 }
 
+// The ground that's in both rectangles, if there's any.
+pub fn Rect.shared_with(self, other: Rect) -> Rect? {
+  claim (result is not none) == @overlaps(other)
+
+  if not @overlaps(other) { return none }
+  Rect {
+    west: max(@west, other.west),
+    south: max(@south, other.south),
+    east: min(@east, other.east),
+    north: min(@north, other.north),
+  }
+}
+
 pub fn Rect.contains(self, inner: Rect) -> Bool {
   @west <= inner.west and inner.east <= @east and @south <= inner.south and inner.north <= @north
 }
 
 pub fn Rect.shape(self) -> Shape { Shape { width: @east - @west, length: @north - @south } }
+
+// All the ground of a plot of this shape.
+pub fn Shape.whole(self) -> Rect { Rect { west: 0, south: 0, east: @width, north: @length } }
 
 // Whether the area is on a plot of this shape.
 pub fn Shape.has_room_for(self, area: Rect) -> Bool {

@@ -39,3 +39,8 @@ test "a rectangle contains what reaches its edges, and no more" {
   expect bed.contains(bed)
   expect not bed.contains(rect(each("0.99,1,1x1", "1,0.99,1x1", "2,2,1.01x1", "2,2,1x1.01")))
 }
+
+test "the ground that two rectangles share" {
+  expect rect("0,2,5x1").shared_with(rect("2,0,1x5")) == rect("2,2,1x1")
+  expect rect("0,0,1x1").shared_with(rect("1,0,1x1")) is none
+}

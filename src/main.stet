@@ -4,6 +4,8 @@
 import cli
 import io
 import system
+import time { Date }
+import zone
 import ./command_line { Options }
 import ./commands
 import ./refusal { Refusal }
@@ -12,10 +14,12 @@ fn stop(exit_code: u8, message: Str) -> u8 {
   io.report(exit_code, "garden: {system.unquoted_line(message)}")
 }
 
+fn today() -> Date { zone.local(system.time_zone()).to_local(Clock.now()).date }
+
 fn main() -> u8 {
   options = cli.read<Options>("garden") catch e { return cli.report(e) }
   path: Path = if options.file is some(file) { file.path() } else { "garden.json" }
-  reply = commands.run(options.command, path) catch failure {
+  reply = commands.run(options.command, path, today()) catch failure {
     return match failure {
       Refusal(refusal) => stop(1, "{refusal}")
       else => stop(3, "{failure}")

@@ -76,6 +76,43 @@ test "the gardener sets rest periods, and adds families and crops" with scenario
   })
 }
 
+test "a planting is dated today, and can't overlap another" with scenarios {
+  with_garden(() => {
+    expect run("plant Potato west") == "Recorded #1 potato at 0,0,2x4, 2027-03-01 to 2028-01-01.\n"
+    expect refusal("plant pea 1,1,3x1 --on 2027-06-01")
+      == "that ground is taken by #1 potato at 0,0,2x4, 2027-03-01 to 2028-01-01"
+    expect refusal("plant potatoes east").starts_with("there's no crop called 'potatoes'")
+    expect run_command("plant pea east --on 2027-02-29").exit_code == 2
+  })
+}
+
+test "today is the gardener's own date" with scenarios {
+  with_garden(() => {
+    expect run("TZ=HST10 plant pea west").contains("2027-02-28 to")
+  })
+}
+
+test "history stays with the ground when beds change" with scenarios {
+  with_garden(() => {
+    _ = run("plant cabbage middle --on 2025-05-20 --until 2025-10-05")
+    _ = run("plant potato west --on 2024-05-10 --note 'Sineglazka, a poor year'")
+    _ = run("plant pea east --on 2026-05-01")
+    before = run("history")
+    _ = run("bed rename west gate")
+    _ = run("bed draw gate 1,1,3x2")
+    _ = run("bed erase middle")
+    expect run("history") == before
+    expect run("history gate") == lines([
+      "History of the ground at 1,1,3x2:",
+      "  2024-05-10 to 2025-01-01  #2 potato   at 1,1,1x2  Sineglazka, a poor year",
+      "  2025-05-20 to 2025-10-05  #1 cabbage  at 2,1,2x2",
+    ])
+
+    expect run("history 4,0,1x1").ends_with("#3 pea  all of it\n")
+    expect run("history 6,0,1x1") == "Nothing is recorded at 6,0,1x1.\n"
+  })
+}
+
 test "a missing, existing or damaged file is never replaced" with scenarios {
   with_garden(() => {
     saved = read_file("garden.json")
@@ -95,6 +132,9 @@ table Concurrent | arguments: Str {
   draw           | "bed draw west 0,5,2x4"
   rename         | "bed rename west gate"
   resize         | "resize 20x5"
+  plant          | "plant potato west"
+  plant_across   | "plant pea 1,1,2x1"
+  plant_apart    | "plant pea east"
   list           | "beds"
 }
 

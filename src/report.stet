@@ -1,6 +1,7 @@
 // Lays out the answers for a terminal.
 import unicode
 import ./garden { Garden }
+import ./ground { Rect }
 
 // Lines the rows up in columns, indented under a heading.
 fn section(heading: Str, rows: [List<Text>]) -> Text {
@@ -32,4 +33,18 @@ pub fn crops(garden: Garden) -> Text {
   }
 
   output
+}
+
+pub fn history(garden: Garden, area: Rect) -> Text {
+  var rows = List<List<Text>>()
+  for record in garden.history(area) {
+    part = record.area.shared_with(area) else panic("a history has only records that overlap")
+    extent = if part == area { "all of it" } else { "at {part}" }
+    var row: List<Text> = ["{record.span}", record.title(), extent]
+    if record.note is some(note) { row.push(note) }
+    rows.push(row)
+  }
+
+  if rows.is_empty() { return "Nothing is recorded at {area}.\n" }
+  section("History of the ground at {area}:", rows)
 }

@@ -26,6 +26,8 @@ pub type Command =
   | rest(family: Name, years: Years, RestOptions)  // set how long ground rests from a plant family
   | crops  // list the families, their rest periods and their crops
   | plant(crop: Name, place: Place, PlantOptions)  // record a planting
+  | remove(number: Int, When)  // record that a planting was harvested or dug out
+  | strike(number: Int)  // strike out a record that was a mistake
   | history(place: Place?)  // list all that happened to the ground under a place, or the whole plot
 
 pub type BedCommand =
@@ -53,3 +55,9 @@ pub data PlantOptions {
 }
 
 pub PlantOptions is cli.Cli { on as "--on DATE", until as "--until DATE" }
+
+pub data When {
+  on: Date?,  // when it happened, if not today
+}
+
+pub When is cli.Cli { on as "--on DATE" }

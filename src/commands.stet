@@ -30,6 +30,12 @@ pub fn run(command: Command, path: Path, today: Date) -> Text {
     :crops => report.crops(store.load(path))
     :plant(crop, place, options) =>
       store.change(path, garden => plant(edit garden, crop, place, options, today))
+    :remove(number, when) => store.change(path, garden => {
+      was = garden.record(number)
+      now = garden.remove(number, when.on else today, today)
+      "Recorded {now} (it was {was.span}).\n"
+    })
+    :strike(number) => store.change(path, garden => "Struck out {garden.strike(number)}.\n")
     :history(place) => {
       garden = store.load(path)
       report.history(garden, garden.locate(place else :area(garden.plot.whole())))

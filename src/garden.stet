@@ -1,6 +1,7 @@
 // Everything that's remembered about one garden, and the only ways to change it.
 import json { Json }
-import ./calendar { Years }
+import time { Date }
+import ./calendar { Span, Years }
 import ./crops { Crop }
 import ./ground { Rect, Shape }
 import ./name { Name }
@@ -24,8 +25,9 @@ pub type Garden {
     every j in 0..i { not @records[i].clashes_with(@records[j]) }
   }
 
-  // Nothing that's done to beds, crops or the plot touches what has been recorded.
-  claim every method {
+  // Nothing that's done to beds, crops or the plot touches what has been recorded. A record only
+  // changes when the gardener names it by its number.
+  claim every method except [remove, strike] {
     @records.size >= (old @records).size
       and every i in 0..(old @records).size { @records[i] == (old @records)[i] }
   }
@@ -148,6 +150,52 @@ fn Garden.add(edit self, record: Record) -> Record {
   }
 
   @records.push(record)
+  record
+}
+
+pub fn Garden.record(self, number: Int) -> Record {
+  if not (1 <= number <= @records.size) { fail Refusal.no_record(number) }
+  record = @records[number - 1]
+  if record.is_struck { fail Refusal.struck_out(number) }
+  record
+}
+
+// Whether the lists are the same, but for the record with this number.
+spec fn differ_only_at(was: [Record], now: [Record], number: Int) -> Bool {
+  now.size == was.size and every i in 0..was.size { i == number - 1 or now[i] == was[i] }
+}
+
+// Records the day that a planting was harvested or dug out, or corrects that day.
+pub fn Garden.remove(edit self, number: Int, day: Date, today: Date) -> Record {
+  claim differ_only_at(old @records, @records, number)
+  claim if fails { @records == old @records }
+  claim if succeeds {
+    was = (old @records)[number - 1]
+    @records[number - 1] == Record { ..was, span: Span { from: was.span.from, until: day } }
+  }
+
+  was = @record(number)
+  :planting(crop) = was.event else fail Refusal.not_a_planting(was)
+  now = Record { ..was, span: Stay(crop, was.span.from, day, today).span }
+  if @records.first_where(other => other.number != number and now.clashes_with(other))
+      is some(other) {
+    fail Refusal.occupied(other)
+  }
+
+  @records[number - 1] = now
+  now
+}
+
+// Marks a record as a mistake.
+pub fn Garden.strike(edit self, number: Int) -> Record {
+  claim differ_only_at(old @records, @records, number)
+  claim if fails { @records == old @records }
+  claim if succeeds {
+    @records[number - 1] == Record { ..(old @records)[number - 1], is_struck: true }
+  }
+
+  record = @record(number)
+  @records[number - 1].is_struck = true
   record
 }
 

@@ -113,6 +113,44 @@ test "history stays with the ground when beds change" with scenarios {
   })
 }
 
+test "a bush holds its ground until it's recorded as removed" with scenarios {
+  with_garden(() => {
+    _ = run("plant currant west --on 2009-09-20")
+    expect refusal("plant pea west")
+      == "that ground is taken by #1 currant at 0,0,2x4, from 2009-09-20"
+    expect refusal("remove 1 --on 2027-03-02").ends_with("that date can't be in the future")
+    expect refusal("remove 1 --on 2009-09-20")
+      == "it has to end after 2009-09-20, the day that it starts"
+    expect run("remove 1")
+      == "Recorded #1 currant at 0,0,2x4, 2009-09-20 to 2027-03-01 (it was from 2009-09-20).\n"
+    _ = run("plant pea west")
+    expect run("history west").contains("#1 currant")
+  })
+}
+
+test "a harvest can't be moved past the next planting" with scenarios {
+  with_garden(() => {
+    _ = run("plant radish west --on 2026-04-20 --until 2026-05-25")
+    _ = run("plant bean west --on 2026-06-01")
+    expect refusal("remove 1 --on 2026-06-02").starts_with("that ground is taken by #2 bean")
+    _ = run("remove 1 --on 2026-06-01")
+  })
+}
+
+test "a mistake that's struck out frees its ground, and stays in the file" with scenarios {
+  with_garden(() => {
+    _ = run("plant currant west")
+    expect run("strike 1") == "Struck out #1 currant at 0,0,2x4, from 2027-03-01.\n"
+    expect run("history west") == "Nothing is recorded at 0,0,2x4.\n"
+    expect read_file("garden.json")?.contains(`"is_struck": true`) == true
+    expect run("plant pea west").starts_with("Recorded #2 pea")
+    expect refusal("remove 1") == "record #1 was struck out"
+    for number in [0, 3, Int.min_value()] {
+      expect refusal("strike {number}") == "there's no record #{number} (see `garden history`)"
+    }
+  })
+}
+
 test "a missing, existing or damaged file is never replaced" with scenarios {
   with_garden(() => {
     saved = read_file("garden.json")

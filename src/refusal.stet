@@ -13,6 +13,9 @@ pub type Refusal =
   | no_crop(Name)
   | crop_on_record(Record)
   | record_left_outside(Record)
+  | no_record(number: Int)
+  | struck_out(number: Int)
+  | not_a_planting(Record)
   | occupied(Record)
   | ends_too_soon(from: Date)
   | removal_in_future(crop: Name)
@@ -31,6 +34,9 @@ pub Refusal is Shown {
       :crop_on_record(record) =>
         "the crop's family and habit can't change while it's on record: {record}"
       :record_left_outside(record) => "a record would be outside the plot: {record}"
+      :no_record(number) => "there's no record #{number} (see `garden history`)"
+      :struck_out(number) => "record #{number} was struck out"
+      :not_a_planting(record) => "that isn't a planting: {record}"
       :occupied(record) => "that ground is taken by {record}"
       :ends_too_soon(from) => "it has to end after {from}, the day that it starts"
       :removal_in_future(crop) =>

@@ -27,6 +27,9 @@ pub type Command =
   | crops  // list the families, their rest periods and their crops
   | plant(crop: Name, place: Place, PlantOptions)  // record a planting
   | remove(number: Int, When)  // record that a planting was harvested or dug out
+  | manure(place: Place, ManureOptions)  // record that manure was spread
+  | trouble(name: Name, place: Place, TroubleOptions)  // record a soil trouble, such as clubroot
+  | cure(number: Int, When)  // record that a soil trouble is over
   | strike(number: Int)  // strike out a record that was a mistake
   | history(place: Place?)  // list all that happened to the ground under a place, or the whole plot
 
@@ -61,3 +64,19 @@ pub data When {
 }
 
 pub When is cli.Cli { on as "--on DATE" }
+
+pub data ManureOptions {
+  on: Date?,    // when it was spread, if not today
+  note: Text?,  // anything to remember, such as the kind and how much
+}
+
+pub ManureOptions is cli.Cli { on as "--on DATE" }
+
+pub data TroubleOptions {
+  on: Date?,          // when it was seen, if not today
+  harms: List<Name>,  // a family that it harms (an unfamiliar trouble harms them all)
+  years: Years?,      // how long it lasts (an unfamiliar trouble lasts until it's cured)
+  note: Text?,        // anything to remember
+}
+
+pub TroubleOptions is cli.Cli { on as "--on DATE", harms as "--harms FAMILY" }

@@ -1,6 +1,6 @@
 // Carries out each command, and returns what to print.
 import time { Date }
-import ./command_line { BedCommand, Command, CropOptions, PlantOptions }
+import ./command_line { BedCommand, Command, CropOptions, PlantOptions, TroubleOptions }
 import ./crops { Crop }
 import ./garden { Garden }
 import ./name { Name }
@@ -8,6 +8,7 @@ import ./place { Place }
 import ./report
 import ./stay { Stay }
 import ./store
+import ./troubles { CommonTrouble, Trouble }
 
 pub fn run(command: Command, path: Path, today: Date) -> Text {
   match command {
@@ -32,8 +33,17 @@ pub fn run(command: Command, path: Path, today: Date) -> Text {
       store.change(path, garden => plant(edit garden, crop, place, options, today))
     :remove(number, when) => store.change(path, garden => {
       was = garden.record(number)
-      now = garden.remove(number, when.on else today, today)
-      "Recorded {now} (it was {was.span}).\n"
+      "Recorded {garden.remove(number, when.on else today, today)} (it was {was.span}).\n"
+    })
+    :manure(place, options) => store.change(path, garden => {
+      area = garden.locate(place)
+      "Recorded {garden.spread_manure(area, options.on else today, options.note)}.\n"
+    })
+    :trouble(name, place, options) =>
+      store.change(path, garden => note_trouble(edit garden, name, place, options, today))
+    :cure(number, when) => store.change(path, garden => {
+      was = garden.record(number)
+      "Recorded {garden.cure(number, when.on else today)} (it was {was.span}).\n"
     })
     :strike(number) => store.change(path, garden => "Struck out {garden.strike(number)}.\n")
     :history(place) => {
@@ -91,4 +101,30 @@ fn plant(
   stay = Stay(garden.crop(crop), options.on else today, options.until, today)
   area = garden.locate(place)
   "Recorded {garden.plant(stay, area, options.note)}.\n"
+}
+
+fn note_trouble(
+  edit garden: Garden,
+  name: Name,
+  place: Place,
+  options: TroubleOptions,
+  today: Date,
+) -> Text {
+  common = CommonTrouble.called(name)
+  families = if options.harms.is_empty() and common is some(known) {
+    known.families()
+  } else {
+    options.harms
+  }
+
+  area = garden.locate(place)
+  years = options.years else common?.years
+  record = garden.note_trouble(
+    Trouble { name, families },
+    area,
+    options.on else today,
+    years,
+    options.note,
+  )
+  "Recorded {record}.\n"
 }

@@ -9,6 +9,7 @@ import ./place { Place }
 import ./record { Record }
 import ./refusal { Refusal }
 import ./stay { Stay }
+import ./troubles { Trouble }
 
 pub type Garden {
   pub readonly plot: Shape,
@@ -27,7 +28,7 @@ pub type Garden {
 
   // Nothing that's done to beds, crops or the plot touches what has been recorded. A record only
   // changes when the gardener names it by its number.
-  claim every method except [remove, strike] {
+  claim every method except [remove, cure, strike] {
     @records.size >= (old @records).size
       and every i in 0..(old @records).size { @records[i] == (old @records)[i] }
   }
@@ -138,6 +139,28 @@ pub fn Garden.plant(edit self, stay: Stay, area: Rect, note: Text? = none) -> Re
   })
 }
 
+// Manure counts as fresh for a year.
+pub fn Garden.spread_manure(edit self, area: Rect, day: Date, note: Text? = none) -> Record {
+  span = Span { from: day, until: calendar.years_after(day, 1) }
+  @add(Record { number: @records.size + 1, event: :manure, area, span, note })
+}
+
+// With no years, the trouble lasts until it's cured.
+pub fn Garden.note_trouble(
+  edit self,
+  trouble: Trouble,
+  area: Rect,
+  seen: Date,
+  years: Years?,
+  note: Text? = none,
+) -> Record {
+  for family in trouble.families { _ = @rest(family) }
+  until = if years is some(count) { calendar.years_after(seen, count) } else { none }
+  if not calendar.is_before(seen, until) { fail Refusal.ends_too_soon(seen) }
+  span = Span { from: seen, until }
+  @add(Record { number: @records.size + 1, event: :trouble(trouble), area, span, note })
+}
+
 fn Garden.add(edit self, record: Record) -> Record {
   require record.number == @records.size + 1
   claim succeeds
@@ -182,6 +205,24 @@ pub fn Garden.remove(edit self, number: Int, day: Date, today: Date) -> Record {
     fail Refusal.occupied(other)
   }
 
+  @records[number - 1] = now
+  now
+}
+
+// Records the day that a trouble is over.
+pub fn Garden.cure(edit self, number: Int, day: Date) -> Record {
+  claim differ_only_at(old @records, @records, number)
+  claim if fails { @records == old @records }
+  claim if succeeds {
+    was = (old @records)[number - 1]
+    was.event is :trouble(_)
+      and @records[number - 1] == Record { ..was, span: Span { from: was.span.from, until: day } }
+  }
+
+  was = @record(number)
+  if was.event is not :trouble(_) { fail Refusal.not_a_trouble(was) }
+  if day <= was.span.from { fail Refusal.ends_too_soon(was.span.from) }
+  now = Record { ..was, span: Span { from: was.span.from, until: day } }
   @records[number - 1] = now
   now
 }

@@ -2,6 +2,7 @@
 import server/scenarios {
   CommandResult, check_all_or_nothing, check_concurrent, read_file, run_command, write_file,
 }
+import ./troubles { CommonTrouble }
 
 // Runs a command that has to succeed, and returns what it printed.
 fn run(arguments: Str) -> Text {
@@ -148,6 +149,43 @@ test "a mistake that's struck out frees its ground, and stays in the file" with 
     for number in [0, 3, Int.min_value()] {
       expect refusal("strike {number}") == "there's no record #{number} (see `garden history`)"
     }
+  })
+}
+
+test "manure and troubles share ground with plantings" with scenarios {
+  with_garden(() => {
+    _ = run("plant cabbage west --on 2025-05-20")
+    _ = run("manure 0,0,6x2 --on 2024-10-12 --note horse")
+    _ = run("trouble clubroot west --on 2025-08-01")
+    _ = run("trouble wireworm west --on 2025-09-01 --harms nightshade --harms carrot --years 2")
+    _ = run("trouble waterlogged 0,3,6x1")
+    expect run("history west") == lines([
+      "History of the ground at 0,0,2x4:",
+      "  2024-10-12 to 2025-10-12  #2 manure                               at 0,0,2x2  horse",
+      "  2025-05-20 to 2026-01-01  #1 cabbage                              all of it",
+      "  2025-08-01 to 2032-08-01  #3 clubroot (harms brassica)            all of it",
+      "  2025-09-01 to 2027-09-01  #4 wireworm (harms nightshade, carrot)  all of it",
+      "  from 2027-03-01           #5 waterlogged (harms every family)     at 0,3,2x1",
+    ])
+  })
+}
+
+test "only a trouble can be cured, and it has to harm real families" with scenarios {
+  with_garden(() => {
+    _ = run("plant currant west --on 2020-09-20")
+    _ = run("trouble sour west --on 2026-05-01")
+    expect refusal("cure 1").starts_with("that isn't a soil trouble: #1 currant")
+    expect refusal("remove 2").starts_with("that isn't a planting: #2 sour")
+    expect refusal("cure 2 --on 2026-05-01").starts_with("it has to end after 2026-05-01")
+    expect refusal("trouble scab west --years 0").starts_with("it has to end after 2027-03-01")
+    expect refusal("trouble scab west --harms potato").starts_with("there's no family called")
+    expect run("cure 2").ends_with("2026-05-01 to 2027-03-01 (it was from 2026-05-01).\n")
+  })
+}
+
+test "every common trouble harms families that a new garden has" with scenarios {
+  with_garden(() => {
+    for trouble in CommonTrouble.all { _ = run("trouble {trouble.label} west") }
   })
 }
 

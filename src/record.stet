@@ -4,8 +4,10 @@ import time { Date }
 import ./calendar { Span }
 import ./crops { Crop }
 import ./ground { Rect }
+import ./troubles { Trouble }
 
-pub type Event = planting(Crop)
+// A record's span is how long its planting stands, its manure is fresh, or its trouble lasts.
+pub type Event = planting(Crop) | manure | trouble(Trouble)
 
 pub data Record {
   number: Int,
@@ -38,6 +40,16 @@ pub fn Record.clashes_with(self, other: Record) -> Bool {
 pub fn Record.title(self) -> Text {
   match @event {
     :planting(crop) => "#{@number} {crop.name}"
+    :manure => "#{@number} manure"
+    :trouble(trouble) => {
+      harmed = if trouble.families.is_empty() {
+        "every family"
+      } else {
+        trouble.families.map(family => "{family}").join(", ")
+      }
+
+      "#{@number} {trouble.name} (harms {harmed})"
+    }
   }
 }
 

@@ -16,6 +16,7 @@ pub type Refusal =
   | no_record(number: Int)
   | struck_out(number: Int)
   | not_a_planting(Record)
+  | not_a_trouble(Record)
   | occupied(Record)
   | ends_too_soon(from: Date)
   | removal_in_future(crop: Name)
@@ -37,6 +38,7 @@ pub Refusal is Shown {
       :no_record(number) => "there's no record #{number} (see `garden history`)"
       :struck_out(number) => "record #{number} was struck out"
       :not_a_planting(record) => "that isn't a planting: {record}"
+      :not_a_trouble(record) => "that isn't a soil trouble: {record}"
       :occupied(record) => "that ground is taken by {record}"
       :ends_too_soon(from) => "it has to end after {from}, the day that it starts"
       :removal_in_future(crop) =>

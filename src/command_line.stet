@@ -32,6 +32,7 @@ pub type Command =
   | cure(number: Int, When)  // record that a soil trouble is over
   | strike(number: Int)  // strike out a record that was a mistake
   | history(place: Place?)  // list all that happened to the ground under a place, or the whole plot
+  | check(crop: Name, place: Place, Dates)  // say whether a crop can go in a place, and why
 
 pub type BedCommand =
   | draw(name: Name, area: Rect)        // draw a bed, or redraw it somewhere else
@@ -80,3 +81,10 @@ pub data TroubleOptions {
 }
 
 pub TroubleOptions is cli.Cli { on as "--on DATE", harms as "--harms FAMILY" }
+
+pub data Dates {
+  on: Date?,     // when it would be planted, if not today
+  until: Date?,  // when it would be cleared, if not after its season
+}
+
+pub Dates is cli.Cli { on as "--on DATE", until as "--until DATE" }

@@ -6,6 +6,7 @@ import ./garden { Garden }
 import ./name { Name }
 import ./place { Place }
 import ./report
+import ./rotation
 import ./stay { Stay }
 import ./store
 import ./troubles { CommonTrouble, Trouble }
@@ -49,6 +50,12 @@ pub fn run(command: Command, path: Path, today: Date) -> Text {
     :history(place) => {
       garden = store.load(path)
       report.history(garden, garden.locate(place else :area(garden.plot.whole())))
+    }
+    :check(crop, place, dates) => {
+      garden = store.load(path)
+      stay = Stay(garden.crop(crop), dates.on else today, dates.until, today)
+      area = garden.locate(place)
+      report.history(garden, area) + report.verdict(garden, stay, area)
     }
   }
 }
@@ -100,7 +107,8 @@ fn plant(
 ) -> Text {
   stay = Stay(garden.crop(crop), options.on else today, options.until, today)
   area = garden.locate(place)
-  "Recorded {garden.plant(stay, area, options.note)}.\n"
+  obstacles = rotation.obstacles(garden, stay, area)
+  "Recorded {garden.plant(stay, area, options.note)}.\n" + report.warning(obstacles)
 }
 
 fn note_trouble(

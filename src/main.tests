@@ -189,6 +189,36 @@ test "every common trouble harms families that a new garden has" with scenarios 
   })
 }
 
+test "a proposed bed is judged by all the ground beneath it" with scenarios {
+  with_garden(() => {
+    _ = run("plant potato west --on 2024-05-10")
+    _ = run("plant pea middle --on 2026-05-01")
+    _ = run("bed erase west")
+    expect run("check tomato 1.5,0,2x4 --on 2027-05-25") == lines([
+      "History of the ground at 1.5,0,2x4:",
+      "  2024-05-10 to 2025-01-01  #1 potato  at 1.5,0,0.5x4",
+      "  2026-05-01 to 2027-01-01  #2 pea     at 2,0,1.5x4",
+      "No, tomato shouldn't go there, 2027-05-25 to 2028-01-01:",
+      "  resting until 2028-01-01 after #1 potato at 0,0,2x4, 2024-05-10 to 2025-01-01",
+    ])
+
+    expect run("check tomato middle")
+      .ends_with("Yes, tomato can go there, 2027-03-01 to 2028-01-01.\n")
+    expect refusal("check tomato 19,0,2x2").ends_with("outside the plot, which is 20x30")
+  })
+}
+
+test "a planting that goes against the advice is recorded, with a warning" with scenarios {
+  with_garden(() => {
+    _ = run("plant potato west --on 2026-05-10")
+    expect run("plant potato west --on 2025-05-10") == lines([
+      "Recorded #2 potato at 0,0,2x4, 2025-05-10 to 2026-01-01.",
+      "Warning: this goes against the advice:",
+      "  has to rest before #1 potato at 0,0,2x4, 2026-05-10 to 2027-01-01",
+    ])
+  })
+}
+
 test "a missing, existing or damaged file is never replaced" with scenarios {
   with_garden(() => {
     saved = read_file("garden.json")

@@ -2,6 +2,8 @@
 import unicode
 import ./garden { Garden }
 import ./ground { Rect }
+import ./rotation { Obstacle }
+import ./stay { Stay }
 
 // Lines the rows up in columns, indented under a heading.
 fn section(heading: Str, rows: [List<Text>]) -> Text {
@@ -47,4 +49,33 @@ pub fn history(garden: Garden, area: Rect) -> Text {
 
   if rows.is_empty() { return "Nothing is recorded at {area}.\n" }
   section("History of the ground at {area}:", rows)
+}
+
+fn explain(obstacle: Obstacle) -> Text {
+  record = obstacle.record
+  match obstacle.reason {
+    :occupied => "taken by {record}"
+    :troubled => "troubled by {record}"
+    :resting(some(ready)) => "resting until {ready} after {record}"
+    :resting(none) => "resting for good after {record}"
+    :needed_rested => "has to rest before {record}"
+  }
+}
+
+fn obstacle_list(heading: Str, obstacles: [Obstacle]) -> Text {
+  "{heading}\n" + obstacles.map(obstacle => "  {explain(obstacle)}\n").join("")
+}
+
+pub fn warning(obstacles: [Obstacle]) -> Text {
+  if obstacles.is_empty() {
+    ""
+  } else {
+    obstacle_list("Warning: this goes against the advice:", obstacles)
+  }
+}
+
+pub fn verdict(garden: Garden, stay: Stay, area: Rect) -> Text {
+  obstacles = rotation.obstacles(garden, stay, area)
+  if obstacles.is_empty() { return "Yes, {stay.crop.name} can go there, {stay.span}.\n" }
+  obstacle_list("No, {stay.crop.name} shouldn't go there, {stay.span}:", obstacles)
 }

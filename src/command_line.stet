@@ -33,6 +33,9 @@ pub type Command =
   | strike(number: Int)  // strike out a record that was a mistake
   | history(place: Place?)  // list all that happened to the ground under a place, or the whole plot
   | check(crop: Name, place: Place, Dates)  // say whether a crop can go in a place, and why
+  | advise(crops: CropNames, Dates)  // rank the beds for each crop
+
+pub type CropNames = List<Name> where it.size > 0
 
 pub type BedCommand =
   | draw(name: Name, area: Rect)        // draw a bed, or redraw it somewhere else

@@ -50,6 +50,28 @@ pub fn Rect.contains(self, inner: Rect) -> Bool {
 
 pub fn Rect.shape(self) -> Shape { Shape { width: @east - @west, length: @north - @south } }
 
+// How much of this rectangle is under at least one of the covers, rounded down.
+pub fn Rect.percent_under(self, covers: [Rect]) -> Int {
+  parts = covers.filter_map(cover => cover.shared_with(self)).sorted_by(part => part.south)
+  var edges = parts.map(part => part.west) + parts.map(part => part.east)
+  edges.sort()
+  edges.dedup()
+
+  // Between two neighbouring edges, each part crosses the whole strip or none of it.
+  var covered = 0
+  for at in 1..edges.size {
+    var reached = 0
+    for part in parts {
+      if part.west < edges[at] <= part.east and part.north > reached {
+        covered += (edges[at] - edges[at - 1]) * (part.north - max(part.south, reached))
+        reached = part.north
+      }
+    }
+  }
+
+  100 * covered / ((@east - @west) * (@north - @south))
+}
+
 // All the ground of a plot of this shape.
 pub fn Shape.whole(self) -> Rect { Rect { west: 0, south: 0, east: @width, north: @length } }
 

@@ -44,3 +44,32 @@ test "the ground that two rectangles share" {
   expect rect("0,2,5x1").shared_with(rect("2,0,1x5")) == rect("2,2,1x1")
   expect rect("0,0,1x1").shared_with(rect("1,0,1x1")) is none
 }
+
+test "ground that's covered twice counts once" {
+  bed = rect("0,0,2x2")
+  expect bed.percent_under([]) == 0
+  expect bed.percent_under([rect("0,0,1x2"), rect("0,0,1x2"), rect("0,1,5x5")]) == 75
+  expect rect("0,0,10000x10000").percent_under([rect("0,0,10000x10000")]) == 100
+}
+
+type Small = Int where 0 <= it <= 5
+
+test "coverage agrees with counting the squares" (corners: List<(Small, Small, Small, Small)>) {
+  covers = corners.map(((x, y, wide, long)) => Rect {
+    west: x,
+    south: y,
+    east: x + wide + 1,
+    north: y + long + 1,
+  })
+
+  var squares = 0
+  for x in 1..8 {
+    for y in 2..7 {
+      if covers.any(cover => cover.west <= x < cover.east and cover.south <= y < cover.north) {
+        squares += 1
+      }
+    }
+  }
+
+  expect Rect { west: 1, south: 2, east: 8, north: 7 }.percent_under(covers) == 100 * squares / 35
+}

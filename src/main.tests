@@ -219,6 +219,37 @@ test "a planting that goes against the advice is recorded, with a warning" with 
   })
 }
 
+test "each crop gets its own ranking, with the reasons" with scenarios {
+  with_garden(() => {
+    _ = run("plant potato west --on 2025-05-10")
+    _ = run("plant tomato west --on 2026-05-25")
+    _ = run("plant potato middle --on 2021-05-10")
+    _ = run("manure 0,0,3x4 --on 2026-10-10")
+    expect run("advise potato carrot --on 2027-05-10") == lines([
+      "Places for potato, 2027-05-10 to 2028-01-01:",
+      "  1.  middle  2,0,2x4  50% freshly manured  no nightshade since 2022-01-01",
+      "  2.  east    4,0,2x4  0% freshly manured   no nightshade on record",
+      "Ruled out:",
+      "  west  resting until 2030-01-01 after #2 tomato at 0,0,2x4, 2026-05-25 to 2027-01-01, and 1 more",
+      "",
+      "Places for carrot, 2027-05-10 to 2028-01-01:",
+      "  1.  east    4,0,2x4  0% freshly manured    no carrot on record",
+      "  2.  middle  2,0,2x4  50% freshly manured   no carrot on record",
+      "  3.  west    0,0,2x4  100% freshly manured  no carrot on record",
+    ])
+  })
+}
+
+test "advice says so when there's nowhere to go" with scenarios {
+  with_garden(() => {
+    _ = run("plant raspberry 0,0,6x0.5 --on 2020-05-10")
+    expect run("advise pea")
+      .starts_with("No place suits pea, 2027-03-01 to 2028-01-01.\nRuled out:\n")
+    _ = run("-f new.json init 5x5")
+    expect run("-f new.json advise pea") == "There are no beds for pea: see `garden bed draw`.\n"
+  })
+}
+
 test "a missing, existing or damaged file is never replaced" with scenarios {
   with_garden(() => {
     saved = read_file("garden.json")

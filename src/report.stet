@@ -2,6 +2,7 @@
 import unicode
 import ./garden { Garden }
 import ./ground { Rect }
+import ./ranking { Spot }
 import ./rotation { Obstacle }
 import ./stay { Stay }
 
@@ -78,4 +79,44 @@ pub fn verdict(garden: Garden, stay: Stay, area: Rect) -> Text {
   obstacles = rotation.obstacles(garden, stay, area)
   if obstacles.is_empty() { return "Yes, {stay.crop.name} can go there, {stay.span}.\n" }
   obstacle_list("No, {stay.crop.name} shouldn't go there, {stay.span}:", obstacles)
+}
+
+fn spot_row(position: Int, spot: Spot, stay: Stay) -> List<Text> {
+  family = stay.crop.family
+  rested = if spot.last_grown is some(day) {
+    "no {family} since {day}"
+  } else {
+    "no {family} on record"
+  }
+
+  ["{position}.", "{spot.bed}", "{spot.area}", "{spot.percent_manured}% freshly manured", rested]
+}
+
+// Names the latest obstacle in a bed that wasn't ranked.
+fn why_not(obstacles: [Obstacle]) -> Text {
+  latest = obstacles.last() else panic("a bed with no obstacle is ranked")
+  explain(latest) + if obstacles.size > 1 { ", and {obstacles.size - 1} more" } else { "" }
+}
+
+pub fn advice(garden: Garden, stay: Stay) -> Text {
+  if garden.beds.is_empty() {
+    return "There are no beds for {stay.crop.name}: see `garden bed draw`.\n"
+  }
+
+  spots = ranking.rank(garden, stay)
+  var ranked = List<List<Text>>(), others = List<List<Text>>()
+  for at, spot in spots { ranked.push(spot_row(at + 1, spot, stay)) }
+  for bed in garden.beds.keys().sorted() {
+    if spots.any(spot => spot.bed == bed) { continue }
+    others.push(["{bed}", why_not(rotation.obstacles(garden, stay, garden.bed(bed)))])
+  }
+
+  subject = "{stay.crop.name}, {stay.span}"
+  best = if spots.is_empty() {
+    "No place suits {subject}.\n"
+  } else {
+    section("Places for {subject}:", ranked)
+  }
+
+  if others.is_empty() { best } else { best + section("Ruled out:", others) }
 }

@@ -33,7 +33,7 @@ pub type Command =
   | strike(number: Int)  // strike out a record that was a mistake
   | history(place: Place?)  // list all that happened to the ground under a place, or the whole plot
   | check(crop: Name, place: Place, Dates)  // say whether a crop can go in a place, and why
-  | advise(crops: CropNames, Dates)  // rank the beds for each crop
+  | advise(crops: CropNames, AdviceOptions)  // rank the beds for each crop
 
 pub type CropNames = List<Name> where it.size > 0
 
@@ -91,3 +91,13 @@ pub data Dates {
 }
 
 pub Dates is cli.Cli { on as "--on DATE", until as "--until DATE" }
+
+pub data AdviceOptions {
+  on: Date?,     // when they would be planted, if not today
+  until: Date?,  // when they would be cleared, if not after their season
+  size: Shape?,  // find the best patch of this size in each bed, such as 1x3
+}
+
+pub AdviceOptions is cli.Cli {
+  on as "--on DATE", until as "--until DATE", size as "--size WIDTHxLENGTH"
+}

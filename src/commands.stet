@@ -57,10 +57,11 @@ pub fn run(command: Command, path: Path, today: Date) -> Text {
       area = garden.locate(place)
       report.history(garden, area) + report.verdict(garden, stay, area)
     }
-    :advise(crops, dates) => {
+    :advise(crops, options) => {
       garden = store.load(path)
-      stays = crops.map(crop => Stay(garden.crop(crop), dates.on else today, dates.until, today))
-      stays.map(stay => report.advice(garden, stay)).join("\n")
+      stays =
+        crops.map(crop => Stay(garden.crop(crop), options.on else today, options.until, today))
+      stays.map(stay => report.advice(garden, stay, options.size)).join("\n")
     }
   }
 }

@@ -72,6 +72,8 @@ pub fn Rect.percent_under(self, covers: [Rect]) -> Int {
   100 * covered / ((@east - @west) * (@north - @south))
 }
 
+pub fn Shape.turned(self) -> Shape { Shape { width: @length, length: @width } }
+
 // All the ground of a plot of this shape.
 pub fn Shape.whole(self) -> Rect { Rect { west: 0, south: 0, east: @width, north: @length } }
 

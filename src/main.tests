@@ -250,6 +250,21 @@ test "advice says so when there's nowhere to go" with scenarios {
   })
 }
 
+test "advice finds a patch in a bed that's partly ruled out" with scenarios {
+  with_garden(() => {
+    _ = run("bed draw east 4,0,1x1")
+    _ = run("plant potato 0,0,4x1.5 --on 2026-05-10")
+    _ = run("trouble blight middle --on 2026-08-10")
+    expect run("advise tomato --size 2.5x2") == lines([
+      "Places for tomato, 2027-03-01 to 2028-01-01:",
+      "  1.  west  0,1.5,2x2.5  0% freshly manured  no nightshade on record",
+      "Ruled out:",
+      "  east    too small for 2.5x2",
+      "  middle  troubled by #2 blight (harms nightshade) at 2,0,2x4, 2026-08-10 to 2029-08-10, and 1 more",
+    ])
+  })
+}
+
 test "a missing, existing or damaged file is never replaced" with scenarios {
   with_garden(() => {
     saved = read_file("garden.json")

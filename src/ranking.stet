@@ -2,7 +2,7 @@
 import time { Date }
 import ./crops { Appetite }
 import ./garden { Garden }
-import ./ground { Rect }
+import ./ground { Centimetres, Extent, Rect, Shape }
 import ./name { Name }
 import ./rotation { suits }
 import ./soil { Soil }
@@ -31,16 +31,67 @@ fn Spot.demerit(self, appetite: Appetite) -> (Int, Int) {
   (manure, if @last_grown is some(day) { day.day_number() } else { Int.min_value() })
 }
 
-// The beds that suit the crop, best first.
-pub fn rank(garden: Garden, stay: Stay) -> List<Spot> {
-  claim if garden.rests.has(stay.crop.family) { succeeds }
-  claim if succeeds {
-    every spot in result {
-      suits(garden, stay, spot.area) and garden.beds.get(spot.bed) == spot.area
+// Where it's worth starting a patch along one side of a bed. The soil only changes at the edges of
+// records, so some best patch has one of its own edges on one of those, or on the bed's.
+fn starts(low: Centimetres, high: Centimetres, extent: Extent, edges: [Int]) -> List<Int> {
+  claim every start in result { low <= start <= high - extent }
+
+  var found: List<Int> = [low, high - extent]
+  for edge in edges { found.extend([edge, edge - extent]) }
+  found.sort()
+  found.dedup()
+  found.filter(start => low <= start <= high - extent)
+}
+
+// The best clear patch of a bed, running either way. Of equals, it's the first one tried.
+fn best_patch(soil: Soil, bed: Name, area: Rect, shape: Shape, appetite: Appetite) -> Spot? {
+  claim if result is some(spot) {
+    spot.bed == bed and is_patch_of(spot.area, area, shape) and soil.is_clear(spot.area)
+  }
+
+  var best: Spot? = none
+  west_to_east = soil.areas().flat_map(known => [Int(known.west), known.east])
+  for way in [shape, shape.turned()] {
+    for west in starts(area.west, area.east, way.width, west_to_east) {
+      strip = Rect { ..area, west, east: west + way.width }
+      nearby = soil.within(strip)
+      south_to_north = nearby.areas().flat_map(known => [Int(known.south), known.north])
+      for south in starts(area.south, area.north, way.length, south_to_north) {
+        patch = Rect { ..strip, south, north: south + way.length }
+        if not nearby.is_clear(patch) { continue }
+        spot = assess(nearby, bed, patch)
+        if best is some(leader) and leader.demerit(appetite) <= spot.demerit(appetite) { continue }
+        best = spot
+      }
     }
   }
 
+  best
+}
+
+pub spec fn is_patch_of(patch: Rect, bed: Rect, shape: Shape) -> Bool {
+  bed.contains(patch) and (patch.shape() == shape or patch.shape() == shape.turned())
+}
+
+// The beds that suit the crop, best first. Given a shape, it's the best such patch in each bed.
+pub fn rank(garden: Garden, stay: Stay, shape: Shape? = none) -> List<Spot> {
+  claim if garden.rests.has(stay.crop.family) { succeeds }
   claim if succeeds {
+    every spot in result { suits(garden, stay, spot.area) }
+  }
+
+  claim if succeeds {
+    every spot in result {
+      garden.beds.get(spot.bed) is some(area)
+        and if shape is some(wanted) {
+          is_patch_of(spot.area, area, wanted)
+        } else {
+          spot.area == area
+        }
+    }
+  }
+
+  claim if succeeds and shape is none {
     every bed, area in garden.beds {
       if suits(garden, stay, area) {
         any spot in result { spot.bed == bed }
@@ -51,7 +102,11 @@ pub fn rank(garden: Garden, stay: Stay) -> List<Spot> {
   var spots = List<Spot>()
   for bed, area in garden.beds {
     soil = Soil.under(garden, stay, area)
-    if soil.is_clear(area) { spots.push(assess(soil, bed, area)) }
+    if shape is some(wanted) {
+      if best_patch(soil, bed, area, wanted, stay.crop.manure) is some(spot) { spots.push(spot) }
+    } else if soil.is_clear(area) {
+      spots.push(assess(soil, bed, area))
+    }
   }
 
   spots.sorted_by(spot => (spot.demerit(stay.crop.manure), spot.bed))

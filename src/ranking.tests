@@ -40,3 +40,28 @@ test "manure never makes up for a rest that's too short" {
   _ = garden.spread_manure(rect("2,0,2x4"), date("2026-10-01"))
   expect order(garden, "cabbage") == "a b d"
 }
+
+fn patches(garden: Garden, crop: Str, shape: Str) -> Text {
+  rank(garden, stay_of(garden, crop, "2027-05-10"), Shape.read(shape))
+    .map(spot => "{spot.area}")
+    .join(" ")
+}
+
+test "a patch fits between what's in the way, turned if it has to be" {
+  var garden = empty_garden()
+  garden.draw_bed(Name("field"), rect("0,0,4x3"))
+  grow(edit garden, "potato", "0,0,4x1.2", "2026-05-10")
+  grow(edit garden, "currant", "0,2.2,4x0.8", "2015-05-10")
+  expect patches(garden, "tomato", "1x3") == "0,1.2,3x1"
+  expect patches(garden, "tomato", "1.01x3") == ""
+  expect patches(garden, "pea", "5x1") == ""
+}
+
+test "a patch follows the manure and the longest rest" {
+  var garden = empty_garden()
+  garden.draw_bed(Name("field"), rect("0,0,4x3"))
+  _ = garden.spread_manure(rect("1.5,1,1x1"), date("2026-10-01"))
+  grow(edit garden, "potato", "0,0,2.7x3", "2020-05-10")
+  expect patches(garden, "potato", "1x1") == "1.5,1,1x1"
+  expect patches(garden, "tomato", "1x1") == "2.7,0,1x1"
+}

@@ -1,7 +1,7 @@
 // Lays out the answers for a terminal.
 import unicode
 import ./garden { Garden }
-import ./ground { Rect }
+import ./ground { Rect, Shape }
 import ./ranking { Spot }
 import ./rotation { Obstacle }
 import ./stay { Stay }
@@ -93,22 +93,28 @@ fn spot_row(position: Int, spot: Spot, stay: Stay) -> List<Text> {
 }
 
 // Names the latest obstacle in a bed that wasn't ranked.
-fn why_not(obstacles: [Obstacle]) -> Text {
-  latest = obstacles.last() else panic("a bed with no obstacle is ranked")
+fn why_not(garden: Garden, stay: Stay, bed: Rect, shape: Shape?) -> Text {
+  if shape is some(wanted)
+      and not [wanted, wanted.turned()].any(way => bed.shape().has_room_for(way.whole())) {
+    return "too small for {wanted}"
+  }
+
+  obstacles = rotation.obstacles(garden, stay, bed)
+  latest = obstacles.last() else panic("a bed with room and no obstacle is ranked")
   explain(latest) + if obstacles.size > 1 { ", and {obstacles.size - 1} more" } else { "" }
 }
 
-pub fn advice(garden: Garden, stay: Stay) -> Text {
+pub fn advice(garden: Garden, stay: Stay, shape: Shape?) -> Text {
   if garden.beds.is_empty() {
     return "There are no beds for {stay.crop.name}: see `garden bed draw`.\n"
   }
 
-  spots = ranking.rank(garden, stay)
+  spots = ranking.rank(garden, stay, shape)
   var ranked = List<List<Text>>(), others = List<List<Text>>()
   for at, spot in spots { ranked.push(spot_row(at + 1, spot, stay)) }
   for bed in garden.beds.keys().sorted() {
     if spots.any(spot => spot.bed == bed) { continue }
-    others.push(["{bed}", why_not(rotation.obstacles(garden, stay, garden.bed(bed)))])
+    others.push(["{bed}", why_not(garden, stay, garden.bed(bed), shape)])
   }
 
   subject = "{stay.crop.name}, {stay.span}"

@@ -70,6 +70,13 @@ fn objection(record: Record, stay: Stay, rest: Years) -> Reason? {
 pub fn obstacles(garden: Garden, stay: Stay, area: Rect) -> List<Obstacle> {
   claim succeeds == garden.rests.has(stay.crop.family)
   claim if succeeds { result.is_empty() == suits(garden, stay, area) }
+  claim if succeeds and garden.rests.get(stay.crop.family) is some(rest) {
+    every record in garden.records {
+      if record.area.overlaps(area) and rules_out(record, stay, rest) {
+        any obstacle in result { obstacle.record == record }
+      }
+    }
+  }
 
   rest = garden.rest(stay.crop.family)
   garden.history(area)

@@ -13,6 +13,11 @@ pub data Soil { blocked: List<Rect>, manured: List<Rect>, relatives: List<Relati
 pub fn Soil.under(garden: Garden, stay: Stay, area: Rect) -> Soil {
   claim succeeds == garden.rests.has(stay.crop.family)
   claim if succeeds { result.is_clear(area) == rotation.suits(garden, stay, area) }
+  claim if succeeds {
+    every part: Rect {
+      if area.contains(part) and result.is_clear(part) { rotation.suits(garden, stay, part) }
+    }
+  }
 
   history = garden.history(area)
   Soil {
@@ -27,6 +32,23 @@ pub fn Soil.under(garden: Garden, stay: Stay, area: Rect) -> Soil {
       Relative { area: record.area, cleared }
     }),
   }
+}
+
+// Leaves out what doesn't touch the area, so that questions about it are quicker.
+pub fn Soil.within(self, area: Rect) -> Soil {
+  claim every part: Rect {
+    if area.contains(part) and result.is_clear(part) { @is_clear(part) }
+  }
+
+  Soil {
+    blocked: @blocked.filter(blocked => blocked.overlaps(area)),
+    manured: @manured.filter(manured => manured.overlaps(area)),
+    relatives: @relatives.filter(relative => relative.area.overlaps(area)),
+  }
+}
+
+pub fn Soil.areas(self) -> List<Rect> {
+  @blocked + @manured + @relatives.map(relative => relative.area)
 }
 
 pub fn Soil.is_clear(self, area: Rect) -> Bool {

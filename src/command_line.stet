@@ -3,6 +3,7 @@ import cli
 import time { Date }
 import ./calendar { Years }
 import ./crops { Appetite, Habit }
+import ./garden { RowLife }
 import ./ground { Rect, Shape }
 import ./name { Name }
 import ./place { Place }
@@ -34,6 +35,8 @@ pub type Command =
   | history(place: Place?)  // list all that happened to the ground under a place, or the whole plot
   | check(crop: Name, place: Place, Dates)  // say whether a crop can go in a place, and why
   | advise(crops: CropNames, AdviceOptions)  // rank the beds for each crop
+  | strawberries  // schedule replacements for the strawberry rows
+  | row_life(years: RowLife)  // set how many years a strawberry row is kept
 
 pub type CropNames = List<Name> where it.size > 0
 

@@ -63,6 +63,11 @@ pub fn run(command: Command, path: Path, today: Date) -> Text {
         crops.map(crop => Stay(garden.crop(crop), options.on else today, options.until, today))
       stays.map(stay => report.advice(garden, stay, options.size)).join("\n")
     }
+    :strawberries => report.schedule(store.load(path), today)
+    :row_life(years) => store.change(path, garden => {
+      garden.row_life = years
+      "A strawberry row is now kept for {years.with_noun("year", "years")}.\n"
+    })
   }
 }
 

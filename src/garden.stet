@@ -11,11 +11,15 @@ import ./refusal { Refusal }
 import ./stay { Stay }
 import ./troubles { Trouble }
 
+// How many years a strawberry row is kept.
+pub type RowLife = Years where it > 0
+
 pub type Garden {
   pub readonly plot: Shape,
   pub readonly beds: Map<Name, Rect>,
   pub readonly rests: Map<Name, Years>,  // by plant family
   pub readonly crops: List<Crop>,
+  pub row_life: RowLife = 4,
   pub readonly records: List<Record> = [],
 }
   claim every i in 0..@records.size { @records[i].number == i + 1 }

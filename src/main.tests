@@ -265,6 +265,24 @@ test "advice finds a patch in a bed that's partly ruled out" with scenarios {
   })
 }
 
+test "the schedule follows the gardener's row life" with scenarios {
+  with_garden(() => {
+    expect run("strawberries") == "No strawberry rows are standing.\n"
+    _ = run("plant strawberry west --on 2021-08-15")
+    _ = run("plant strawberry middle --on 2025-08-15")
+    expect run("strawberries") == lines([
+      "#1 strawberry at 0,0,2x4, planted 2021-08-15, overdue since 2025:",
+      "  plant its replacement on 2027-08-01 in 'east', at 4,0,2x4",
+      "#2 strawberry at 2,0,2x4, planted 2025-08-15, due in 2029:",
+      "  no bed will have a free, rested patch of 2x4: draw another bed",
+    ])
+
+    expect run("row-life 7") == "A strawberry row is now kept for 7 years.\n"
+    expect run("strawberries").contains("due in 2028:\n  plant its replacement on 2028-08-01")
+    expect run_command("row-life 0").exit_code == 2
+  })
+}
+
 test "a missing, existing or damaged file is never replaced" with scenarios {
   with_garden(() => {
     saved = read_file("garden.json")

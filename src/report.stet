@@ -1,10 +1,12 @@
 // Lays out the answers for a terminal.
+import time { Date }
 import unicode
 import ./garden { Garden }
 import ./ground { Rect, Shape }
 import ./ranking { Spot }
 import ./rotation { Obstacle }
 import ./stay { Stay }
+import ./strawberries { Renewal }
 
 // Lines the rows up in columns, indented under a heading.
 fn section(heading: Str, rows: [List<Text>]) -> Text {
@@ -125,4 +127,22 @@ pub fn advice(garden: Garden, stay: Stay, shape: Shape?) -> Text {
   }
 
   if others.is_empty() { best } else { best + section("Ruled out:", others) }
+}
+
+fn renewal_lines(renewal: Renewal, today: Date) -> Text {
+  row = renewal.row
+  due = if renewal.due_year < today.year { "overdue since" } else { "due in" }
+  plan = match renewal.plan {
+    :advised(new) =>
+      "plant its replacement on {new.stay.span.from} in '{new.spot.bed}', at {new.spot.area}"
+    :nowhere => "no bed will have a free, rested patch of {row.area.shape()}: draw another bed"
+  }
+
+  "{row.title()} at {row.area}, planted {row.span.from}, {due} {renewal.due_year}:\n  {plan}\n"
+}
+
+pub fn schedule(garden: Garden, today: Date) -> Text {
+  renewals = strawberries.schedule(garden, today)
+  if renewals.is_empty() { return "No strawberry rows are standing.\n" }
+  renewals.map(renewal => renewal_lines(renewal, today)).join("")
 }

@@ -1,0 +1,128 @@
+// Plans when and where each strawberry row is replaced. New rows go in during August.
+import time { Date }
+import ./crops { Crop }
+import ./garden { Garden }
+import ./ground { Shape }
+import ./ranking { Spot }
+import ./record { Record }
+import ./rotation { suits }
+import ./stay { Stay }
+
+const planting_month = 8
+const last_year = 9999
+
+pub data NewRow { stay: Stay, spot: Spot }
+
+pub type Plan = advised(NewRow) | nowhere
+
+pub data Renewal { row: Record, due_year: Int, plan: Plan }
+
+spec fn is_sound(garden: Garden, new: NewRow, year: Int, today: Date) -> Bool {
+  suits(garden, new.stay, new.spot.area)
+    and new.stay.span.until is none
+    and new.stay.span.from.year >= year
+    and new.stay.span.from >= today
+}
+
+// The best place for a new row in that year, if there's one.
+fn new_row_in(garden: Garden, crop: Crop, shape: Shape, year: Int, today: Date) -> NewRow? {
+  require crop.habit is :strawberry
+  claim if succeeds and result is some(new) {
+    is_sound(garden, new, year, today) and new.stay.crop == crop
+  }
+
+  season_start = try Date.of(year, planting_month, 1)
+  stay = Stay(crop, if season_start < today { today } else { season_start }, none, today)
+  NewRow { stay, spot: try ranking.rank(garden, stay, shape).first() }
+}
+
+// The best place in the first August that has one, from the year that the old row is due.
+fn first_new_row(garden: Garden, crop: Crop, shape: Shape, due_year: Int, today: Date) -> NewRow? {
+  require crop.habit is :strawberry
+  claim if succeeds and result is some(new) {
+    is_sound(garden, new, due_year, today) and new.stay.crop == crop
+  }
+
+  var too_soon =
+    max(due_year, if today.month > planting_month { today.year + 1 } else { today.year })
+  if new_row_in(garden, crop, shape, too_soon, today) is some(on_time) { return on_time }
+
+  // A row has no end, so ground that suits it in one year suits it in every later one.
+  var soon_enough = last_year
+  if too_soon >= soon_enough { return none }
+  var found = try new_row_in(garden, crop, shape, soon_enough, today)
+  while soon_enough - too_soon > 1 {
+    year = (too_soon + soon_enough) / 2
+    if new_row_in(garden, crop, shape, year, today) is some(sooner) {
+      found = sooner
+      soon_enough = year
+    } else {
+      too_soon = year
+    }
+  }
+
+  found
+}
+
+// A plan for every standing row. The oldest rows choose first.
+pub fn schedule(garden: Garden, today: Date) -> List<Renewal> {
+  claim if succeeds {
+    every record in garden.records {
+      if record.is_standing_row() {
+        any renewal in result { renewal.row == record }
+      }
+    }
+  }
+
+  claim if succeeds {
+    every renewal in result {
+      if renewal.plan is :advised(new) {
+        is_sound(garden, new, renewal.row.span.from.year + garden.row_life, today)
+      }
+    }
+  }
+
+  claim if succeeds { share_no_ground(result) }
+
+  // Each new row is planted in a copy of the garden, which keeps the later ones off its ground.
+  var planned = copy garden, renewals = List<Renewal>()
+  rows = garden.records.filter(record => record.is_standing_row()).sorted_by(row => row.span.from)
+  for at, row in rows {
+    invariant renewals.size == at and every i in 0..at { renewals[i].row == rows[i] }
+    invariant planned.rests == garden.rests
+      and every record in garden.records { planned.records.has(record) }
+    invariant every renewal in renewals {
+      if renewal.plan is :advised(new) { is_reserved(planned, new) }
+    }
+
+    invariant share_no_ground(renewals)
+
+    :planting(planted) = row.event else panic("a row is a planting")
+    crop = Crop { ..planted, manure: garden.crop(planted.name).manure }
+    due_year = row.span.from.year + garden.row_life
+    if first_new_row(planned, crop, row.area.shape(), due_year, today) is some(new) {
+      _ = planned.plant(new.stay, new.spot.area)
+      renewals.push(Renewal { row, due_year, plan: :advised(new) })
+    } else {
+      renewals.push(Renewal { row, due_year, plan: :nowhere })
+    }
+  }
+
+  renewals
+}
+
+spec fn is_reserved(planned: Garden, new: NewRow) -> Bool {
+  any record in planned.records {
+    record.is_planting() and record.area == new.spot.area and record.span.until is none
+  }
+}
+
+spec fn share_no_ground(renewals: [Renewal]) -> Bool {
+  every i in 0..renewals.size {
+    every j in 0..i {
+      if renewals[i].plan is :advised(one) and renewals[j].plan is :advised(other) {
+        not one.spot.area.overlaps(other.spot.area)
+      }
+    }
+  }
+}

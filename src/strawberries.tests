@@ -1,0 +1,52 @@
+import ./name { Name }
+import ./samples { date, empty_garden, grow, rect }
+
+// Has room for two new rows of 1x4.
+fn garden_with_spare_bed() -> Garden {
+  var garden = empty_garden()
+  garden.draw_bed(Name("spare"), rect("0,0,2x4"))
+  garden
+}
+
+fn plans(garden: Garden, today: Str) -> Text {
+  schedule(garden, date(today))
+    .map(renewal => match renewal.plan {
+      :advised(new) => "#{renewal.row.number} {new.stay.span.from} {new.spot.area}"
+      :nowhere => "#{renewal.row.number} nowhere"
+    })
+    .join("; ")
+}
+
+test "a row is replaced in the August that it's due, or the next that hasn't passed" {
+  var garden = garden_with_spare_bed()
+  grow(edit garden, "strawberry", "10,0,1x4", "2023-08-20")
+  expect plans(garden, "2025-12-01") == "#1 2027-08-01 0,0,1x4"
+  expect plans(garden, "2027-08-31") == "#1 2027-08-31 0,0,1x4"
+  expect plans(garden, "2027-09-01") == "#1 2028-08-01 0,0,1x4"
+  expect plans(garden, "9999-09-01") == "#1 nowhere"
+}
+
+test "the oldest rows choose first, and never the same ground" {
+  var garden = garden_with_spare_bed()
+  grow(edit garden, "strawberry", "10,0,1x4", "2025-08-20")
+  grow(edit garden, "strawberry", "11,0,1x4", "2021-08-20")
+  grow(edit garden, "strawberry", "12,0,4x1", "2024-05-05")
+  grow(edit garden, "strawberry", "12,1,4x1", "2015-05-05", "2020-09-01")
+  grow(edit garden, "raspberry", "12,2,4x1", "2015-05-05")
+  expect plans(garden, "2027-03-01") == "#2 2027-08-01 0,0,1x4; #3 2028-08-01 1,0,1x4; #1 nowhere"
+}
+
+test "a new row waits until some ground is free and has rested" {
+  var garden = garden_with_spare_bed()
+  grow(edit garden, "strawberry", "10,0,1x4", "2023-08-20")
+  grow(edit garden, "strawberry", "11,0,1x4", "2023-08-21")
+  grow(edit garden, "raspberry", "0,0,1x4", "2010-05-05", "2026-08-02")
+  grow(edit garden, "potato", "1,0,1x4", "2027-05-10")
+  expect plans(garden, "2027-06-01") == "#1 2028-08-01 1,0,1x4; #2 2031-08-01 0,0,1x4"
+}
+
+test "a row is never replaced on its own ground" {
+  var garden = garden_with_spare_bed()
+  grow(edit garden, "strawberry", "0,0,2x4", "2020-08-20")
+  expect plans(garden, "2027-03-01") == "#1 nowhere"
+}

@@ -59,9 +59,10 @@ pub data RestOptions {
 pub RestOptions is cli.Cli
 
 pub data PlantOptions {
-  on: Date?,     // when it was planted, if not today
-  until: Date?,  // when it was cleared, or will be
-  note: Text?,   // anything to remember, such as the variety
+  on: Date?,       // when it was planted, if not today
+  until: Date?,    // when it was cleared, or will be
+  note: Text?,     // anything to remember, such as the variety
+  replaces: Int?,  // the number of the strawberry row that it replaces
 }
 
 pub PlantOptions is cli.Cli { on as "--on DATE", until as "--until DATE" }

@@ -119,7 +119,8 @@ fn plant(
   stay = Stay(garden.crop(crop), options.on else today, options.until, today)
   area = garden.locate(place)
   obstacles = rotation.obstacles(garden, stay, area)
-  "Recorded {garden.plant(stay, area, options.note)}.\n" + report.warning(obstacles)
+  record = garden.plant(stay, area, options.note, options.replaces)
+  "Recorded {record}.\n" + report.warning(obstacles)
 }
 
 fn note_trouble(

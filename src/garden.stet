@@ -124,7 +124,13 @@ pub fn Garden.define_crop(edit self, crop: Crop) {
   @crops.push(crop)
 }
 
-pub fn Garden.plant(edit self, stay: Stay, area: Rect, note: Text? = none) -> Record {
+pub fn Garden.plant(
+  edit self,
+  stay: Stay,
+  area: Rect,
+  note: Text? = none,
+  replaces: Int? = none,
+) -> Record {
   claim if succeeds {
     result.is_planting()
       and result.event == :planting(stay.crop)
@@ -134,13 +140,25 @@ pub fn Garden.plant(edit self, stay: Stay, area: Rect, note: Text? = none) -> Re
 
   claim @records == if succeeds { old @records + [result] } else { old @records }
 
-  @add(Record {
+  record = Record {
     number: @records.size + 1,
     event: :planting(stay.crop),
     area,
     span: stay.span,
     note,
-  })
+    replaces,
+  }
+
+  if replaces is some(number) {
+    row = @record(number)
+    if not (row.is_standing_row()
+        and record.is_standing_row()
+        and row.span.from < record.span.from) {
+      fail Refusal.cannot_replace(row)
+    }
+  }
+
+  @add(record)
 }
 
 // Manure counts as fresh for a year.

@@ -283,6 +283,24 @@ test "the schedule follows the gardener's row life" with scenarios {
   })
 }
 
+test "a row whose replacement is recorded doesn't get a second one" with scenarios {
+  with_garden(() => {
+    _ = run("plant strawberry west --on 2023-08-15")
+    _ = run("plant strawberry east --on 2027-08-01 --replaces 1")
+    expect run("strawberries") == lines([
+      "#1 strawberry at 0,0,2x4, planted 2023-08-15, due in 2027:",
+      "  remove it once its replacement is in: #2 strawberry at 4,0,2x4, from 2027-08-01",
+      "#2 strawberry at 4,0,2x4, planted 2027-08-01, due in 2031:",
+      "  plant its replacement on 2031-08-01 in 'middle', at 2,0,2x4",
+    ])
+
+    expect refusal("plant pea middle --replaces 1").starts_with("--replaces needs")
+    expect refusal("plant strawberry middle --replaces 2").starts_with("--replaces needs")
+    _ = run("strike 2")
+    expect run("strawberries").contains("plant its replacement on 2027-08-01")
+  })
+}
+
 test "a missing, existing or damaged file is never replaced" with scenarios {
   with_garden(() => {
     saved = read_file("garden.json")

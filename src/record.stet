@@ -15,6 +15,7 @@ pub data Record {
   area: Rect,
   span: Span,
   note: Text? = none,
+  replaces: Int? = none,    // the number of the strawberry row that this one takes over from
   is_struck: Bool = false,  // A mistake stays in the file, and counts for nothing.
 }
 

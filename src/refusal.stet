@@ -17,6 +17,7 @@ pub type Refusal =
   | struck_out(number: Int)
   | not_a_planting(Record)
   | not_a_trouble(Record)
+  | cannot_replace(Record)
   | occupied(Record)
   | ends_too_soon(from: Date)
   | removal_in_future(crop: Name)
@@ -39,6 +40,8 @@ pub Refusal is Shown {
       :struck_out(number) => "record #{number} was struck out"
       :not_a_planting(record) => "that isn't a planting: {record}"
       :not_a_trouble(record) => "that isn't a soil trouble: {record}"
+      :cannot_replace(record) =>
+        "--replaces needs two standing strawberry rows, and the older would be {record}"
       :occupied(record) => "that ground is taken by {record}"
       :ends_too_soon(from) => "it has to end after {from}, the day that it starts"
       :removal_in_future(crop) =>

@@ -135,6 +135,7 @@ fn renewal_lines(renewal: Renewal, today: Date) -> Text {
   plan = match renewal.plan {
     :advised(new) =>
       "plant its replacement on {new.stay.span.from} in '{new.spot.bed}', at {new.spot.area}"
+    :recorded(new) => "remove it once its replacement is in: {new}"
     :nowhere => "no bed will have a free, rested patch of {row.area.shape()}: draw another bed"
   }
 

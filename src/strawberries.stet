@@ -13,7 +13,7 @@ const last_year = 9999
 
 pub data NewRow { stay: Stay, spot: Spot }
 
-pub type Plan = advised(NewRow) | nowhere
+pub type Plan = advised(NewRow) | recorded(Record) | nowhere
 
 pub data Renewal { row: Record, due_year: Int, plan: Plan }
 
@@ -64,6 +64,10 @@ fn first_new_row(garden: Garden, crop: Crop, shape: Shape, due_year: Int, today:
   found
 }
 
+fn replacement_of(garden: Garden, row: Record) -> Record? {
+  garden.records.first_where(record => record.is_standing_row() and record.replaces == row.number)
+}
+
 // A plan for every standing row. The oldest rows choose first.
 pub fn schedule(garden: Garden, today: Date) -> List<Renewal> {
   claim if succeeds {
@@ -100,7 +104,9 @@ pub fn schedule(garden: Garden, today: Date) -> List<Renewal> {
     :planting(planted) = row.event else panic("a row is a planting")
     crop = Crop { ..planted, manure: garden.crop(planted.name).manure }
     due_year = row.span.from.year + garden.row_life
-    if first_new_row(planned, crop, row.area.shape(), due_year, today) is some(new) {
+    if replacement_of(garden, row) is some(replacement) {
+      renewals.push(Renewal { row, due_year, plan: :recorded(replacement) })
+    } else if first_new_row(planned, crop, row.area.shape(), due_year, today) is some(new) {
       _ = planned.plant(new.stay, new.spot.area)
       renewals.push(Renewal { row, due_year, plan: :advised(new) })
     } else {

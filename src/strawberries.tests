@@ -12,6 +12,7 @@ fn plans(garden: Garden, today: Str) -> Text {
   schedule(garden, date(today))
     .map(renewal => match renewal.plan {
       :advised(new) => "#{renewal.row.number} {new.stay.span.from} {new.spot.area}"
+      :recorded(new) => "#{renewal.row.number} by #{new.number}"
       :nowhere => "#{renewal.row.number} nowhere"
     })
     .join("; ")

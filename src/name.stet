@@ -29,3 +29,7 @@ pub fn Name.new(text: Str) -> Name { Name.read(text) else panic("a built-in name
 
 expect Name.read(" Картошка ") == Name("картошка")
 expect Name.read(each("", " ", "a,b", "a\nb")) is none
+
+test "a saved name reads back as the same name" (typed: Text) {
+  if Name.read(typed) is some(name) { expect Name.read("{name}") == name }
+}

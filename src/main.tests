@@ -334,5 +334,13 @@ test "two commands at once act as if one ran after the other" (
 }
 
 test "whatever fails, the garden is the old one or the new one" with scenarios {
-  with_garden(() => check_all_or_nothing("bed draw west 0,5,2x4"))
+  command = each("bed draw west 0,5,2x4", "plant pea east", "remove 1")
+  with_garden(() => {
+    _ = run("plant currant west --on 2020-09-20")
+    check_all_or_nothing(command)
+  })
+}
+
+test "whatever fails, a new garden is whole or isn't there" with scenarios {
+  scenarios.run(main, autostart: false, () => check_all_or_nothing("init 20x30"))
 }

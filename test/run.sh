@@ -1,0 +1,34 @@
+#!/bin/sh
+# Runs the built program on real files: a few seasons, and then many people recording at once.
+set -eu
+
+garden() { "$PROGRAM" "$@"; }
+
+garden init 20x30
+garden bed draw gate 0,0,2x4
+garden bed draw well 3,0,2x4
+garden plant potato gate --on 2024-05-10
+garden bed rename gate bathhouse
+garden bed draw bathhouse 1.5,0,1x4
+garden advise tomato --on 2027-05-25 > out
+diff - out <<'END'
+Places for tomato, 2027-05-25 to 2028-01-01:
+  1.  well  3,0,2x4  0% freshly manured  no nightshade on record
+Ruled out:
+  bathhouse  resting until 2028-01-01 after #1 potato at 0,0,2x4, 2024-05-10 to 2025-01-01
+END
+
+# Ten plantings on their own ground are all kept. Of ten on the same ground, only one is.
+for at in 0 1 2 3 4 5 6 7 8 9; do
+  garden plant pea "$at,10,1x1" --on 2027-05-01 > /dev/null &
+  (
+    code=0
+    garden plant currant well --on 2026-10-01 > /dev/null 2>&1 || code=$?
+    echo "$code" > "code.$at"
+  ) &
+done
+wait
+garden history > out
+[ "$(grep -c ' pea ' out)" -eq 10 ]
+[ "$(grep -c ' currant ' out)" -eq 1 ]
+[ "$(sort code.* | tr -d '\n')" = 0111111111 ]

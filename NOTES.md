@@ -14,3 +14,22 @@
 5. A berry bush stays until someone records it as removed.
 6. Every aging strawberry row is on the schedule, and no two new rows are sent to the same ground.
 7. A refused command, a crash or two people recording at once never loses what was recorded.
+
+## Other rules
+- Lengths go to the centimetre, and a plot is at most 10 km on a side. Rectangles that only touch don't overlap.
+- One crop can go in on the day that another is cleared. Nothing can end on the day that it starts.
+- Names ignore case and can't have commas. Beds may overlap one another, as they're only names for ground.
+- A bed's name means where it's drawn now, even in a record with an earlier date.
+- The plot can't shrink past a bed or a record.
+- An annual that's planted from October on, or a winter crop such as garlic from August on, belongs to the next year's season.
+- A rest that starts on 29 February ends on 1 March, unless that year has a leap day too.
+- Plantings can be recorded ahead. The advice keeps their ground free, and keeps relatives off it for a rest period before them.
+- A bush or a strawberry row can't be recorded as removed on a day that hasn't come.
+- A planting is removed whole, so record separately the bushes or rows that may be dug out separately. Removing it again corrects the date.
+- A record that's struck out stays in the file and keeps its number, but isn't shown or counted.
+- A changed rest period applies to all of the history. A crop's family and habit can't change while it's on record.
+- Manure is fresh for a year from the day that it's spread. Ranking goes by the whole percent of a place that's under it, and a full tie goes by the bed's name.
+- Blight, clubroot, potato-nematode, white-rot and wilt have usual families and durations. Any other trouble harms every family until it's cured, unless `--harms` or `--years` says otherwise.
+- Each crop is ranked on its own, so two may have the same best place. Ground is only reserved by recording a planting, and that goes for the strawberry schedule's places too.
+- A strawberry row is due in August of the year that it reaches the row life. Its replacement has the same size, running either way, and goes in the first August from then on with room. The oldest rows choose first.
+- The schedule doesn't count on the ground of a row that's still standing, however old.

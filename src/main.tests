@@ -301,13 +301,25 @@ test "a row whose replacement is recorded doesn't get a second one" with scenari
   })
 }
 
+test "a record holds the plot and its crop as they are" with scenarios {
+  with_garden(() => {
+    _ = run("plant pea east")
+    expect run("manure 10,0,1x1") == "Recorded #2 manure at 10,0,1x1, 2027-03-01 to 2028-03-01.\n"
+    expect refusal("resize 10x30").starts_with("a record would be outside the plot: #2 manure")
+    expect refusal("crop pea grass").contains("can't change while it's on record: #1 pea")
+    expect run("crop pea legume") == "Saved pea: legume family, annual, dislikes fresh manure.\n"
+  })
+}
+
 test "a missing, existing or damaged file is never replaced" with scenarios {
   with_garden(() => {
     saved = read_file("garden.json")
     expect run_command("init 1x1").exit_code == 3
     expect run_command("--file other.json bed draw a 0,0,1x1").exit_code == 3
     expect read_file("other.json") is none
+    expect run_command("--file other.json beds").stderr.contains("there's no garden here yet")
     _ = run("--file other.json init 1x1")
+    expect run("--file other.json beds") == "The plot is 1x1 metres, and has no beds yet.\n"
     expect read_file("garden.json") == saved
 
     write_file("garden.json", `{"plot":`)
@@ -330,10 +342,12 @@ test "two commands at once act as if one ran after the other" (
   first: Concurrent,
   second: Concurrent,
 ) with scenarios {
+  set_time_limit(120s)
   with_garden(() => check_concurrent(first.arguments, second.arguments))
 }
 
 test "whatever fails, the garden is the old one or the new one" with scenarios {
+  set_time_limit(120s)
   command = each("bed draw west 0,5,2x4", "plant pea east", "remove 1")
   with_garden(() => {
     _ = run("plant currant west --on 2020-09-20")

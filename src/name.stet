@@ -25,7 +25,11 @@ pub Name is FromText {
 }
 
 // For a name that's written in the program.
-pub fn Name.new(text: Str) -> Name { Name.read(text) else panic("a built-in name is valid") }
+pub fn Name.new(text: Str) -> Name {
+  require Name.read(text) is not none
+
+  Name.read(text) else panic("a built-in name is valid")
+}
 
 expect Name.read(" Картошка ") == Name("картошка")
 expect Name.read(each("", " ", "a,b", "a\nb")) is none

@@ -63,6 +63,11 @@ test "the gardener sets rest periods, and adds families and crops" with scenario
     expect refusal("rest nightshades 5").starts_with("there's no family called 'nightshades'")
     expect refusal("crop rhubarb buckwheat").starts_with("there's no family called 'buckwheat'")
     _ = run("rest --new buckwheat 1")
+    expect run("crop kale brassica")
+      == "Saved kale: brassica family, annual, ignores fresh manure.\n"
+    expect run("crop rye grass --habit annual --manure likes")
+      == "Saved rye: grass family, annual, likes fresh manure.\n"
+    expect run("plant rye west --on 2026-09-01").ends_with("2026-09-01 to 2027-01-01.\n")
     _ = run("crop rhubarb buckwheat --habit perennial")
     expect run("crop rhubarb buckwheat --manure likes")
       == "Saved rhubarb: buckwheat family, perennial, likes fresh manure.\n"
@@ -183,6 +188,20 @@ test "only a trouble can be cured, and it has to harm real families" with scenar
   })
 }
 
+test "a trouble's options win over what's usual, and a cure frees its ground" with scenarios {
+  with_garden(() => {
+    expect run("trouble blight west --on 2026-08-10 --harms rose --note 'by the gate'")
+      == "Recorded #1 blight (harms rose) at 0,0,2x4, 2026-08-10 to 2029-08-10.\n"
+    expect run("trouble Blight east --years 9")
+      == "Recorded #2 blight (harms nightshade) at 4,0,2x4, 2027-03-01 to 2036-03-01.\n"
+    expect run("history west").ends_with("all of it  by the gate\n")
+
+    _ = run("cure 2 --on 2028-05-10")
+    expect run("check potato east --on 2028-05-09").contains("troubled by #2 blight")
+    expect run("check potato east --on 2028-05-10").contains("Yes, potato can go there")
+  })
+}
+
 test "every common trouble harms families that a new garden has" with scenarios {
   with_garden(() => {
     for trouble in CommonTrouble.all { _ = run("trouble {trouble.label} west") }
@@ -208,6 +227,44 @@ test "a proposed bed is judged by all the ground beneath it" with scenarios {
   })
 }
 
+test "check and advise judge the days up to --until" with scenarios {
+  with_garden(() => {
+    _ = run("plant cabbage 0,0,6x4 --on 2027-06-01")
+    expect run("check lettuce west --until 2027-06-01")
+      .ends_with("Yes, lettuce can go there, 2027-03-01 to 2027-06-01.\n")
+    expect run("check lettuce west --until 2027-06-02")
+      .contains("No, lettuce shouldn't go there, 2027-03-01 to 2027-06-02:\n  taken by #1")
+
+    in_time = run("advise lettuce dill --until 2027-06-01")
+    too_late = run("advise lettuce dill --until 2027-06-02")
+    for crop in ["lettuce", "dill"] {
+      expect in_time.contains("Places for {crop}, 2027-03-01 to 2027-06-01:\n  1.  east")
+      expect too_late.contains("No place suits {crop}, 2027-03-01 to 2027-06-02.\n")
+    }
+  })
+}
+
+test "a crop that's kept past its season needs its ground for longer" with scenarios {
+  with_garden(() => {
+    _ = run("plant pea 0,0,6x4 --on 2028-04-01")
+    expect run("check parsley west").contains("Yes, parsley can go there")
+    expect run("check parsley west --until 2028-06-01").contains("No, parsley shouldn't go there")
+    expect run("advise parsley").starts_with("Places for parsley")
+    expect run("advise parsley --until 2028-06-01").starts_with("No place suits parsley")
+  })
+}
+
+test "each command that takes --until refuses an impossible one" with scenarios {
+  with_garden(() => {
+    for (command, place) in [("plant", " west"), ("check", " west"), ("advise", "")] {
+      expect refusal("{command} pea{place} --until 2027-03-01")
+        == "it has to end after 2027-03-01, the day that it starts"
+      expect refusal("{command} currant{place} --until 2027-03-02")
+        .ends_with("that date can't be in the future")
+    }
+  })
+}
+
 test "a planting that goes against the advice is recorded, with a warning" with scenarios {
   with_garden(() => {
     _ = run("plant potato west --on 2026-05-10")
@@ -216,6 +273,14 @@ test "a planting that goes against the advice is recorded, with a warning" with 
       "Warning: this goes against the advice:",
       "  has to rest before #1 potato at 0,0,2x4, 2026-05-10 to 2027-01-01",
     ])
+  })
+}
+
+test "a rest that outlasts the calendar never ends" with scenarios {
+  with_garden(() => {
+    _ = run("plant potato west --on 2026-05-10")
+    _ = run("rest nightshade 9999")
+    expect run("check tomato west").contains("  resting for good after #1 potato")
   })
 }
 

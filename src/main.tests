@@ -208,6 +208,36 @@ test "every common trouble harms families that a new garden has" with scenarios 
   })
 }
 
+test "each common trouble has its usual families and years" with scenarios {
+  usual = [
+    ("blight", "nightshade", 3),
+    ("clubroot", "brassica", 7),
+    ("potato-nematode", "nightshade", 7),
+    ("white-rot", "onion", 15),
+    ("wilt", "nightshade, rose", 5),
+  ]
+
+  expect usual.size == CommonTrouble.all.size
+  with_garden(() => {
+    for (trouble, families, years) in usual {
+      expect run("trouble {trouble} west").ends_with(
+        " {trouble} (harms {families}) at 0,0,2x4, 2027-03-01 to {2027 + years}-03-01.\n"
+      )
+    }
+  })
+}
+
+test "wilt keeps out both of the families that it harms, and no other" with scenarios {
+  with_garden(() => {
+    _ = run("trouble wilt west")
+    for crop in ["eggplant", "strawberry", "raspberry"] {
+      expect run("check {crop} west").contains("troubled by #1 wilt")
+    }
+
+    expect run("check currant west").contains("Yes, currant can go there")
+  })
+}
+
 test "a proposed bed is judged by all the ground beneath it" with scenarios {
   with_garden(() => {
     _ = run("plant potato west --on 2024-05-10")

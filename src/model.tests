@@ -1,52 +1,82 @@
 // Compares the program with a slow model that keeps a diary for every square of a tiny plot, and
-// counts time in half years. The model shares no geometry, dates or rules with the program.
+// counts time in ticks, four to a year. The model shares no geometry, dates or rules with the
+// program.
 import time { Date }
+import ./calendar { Span }
 import ./garden { Garden }
 import ./ground { Rect, Shape }
 import ./name { Name }
-import ./ranking
-import ./samples { today }
+import ./ranking { Spot }
 import ./stay { Stay }
 import ./troubles { Trouble }
 
 const side = 5
 const for_ever = 1000
 
+// A year's ticks are on the first of these months, where the rules about seasons turn.
+const months = [1, 5, 8, 10]
+const year = 4
+const august = 2
+const october = 3
+
+// The day on which everything is recorded. The last few ticks are still to come.
+const today = 24
+
 type Corner = Int where 0 <= it <= 2
 type Reach = Int where 1 <= it <= 3
-type Tick = Int where 0 <= it <= 12
+type Tick = Int where 0 <= it <= 27
+type Ticks = Int where 0 <= it <= 6
 type Few = Int where 0 <= it <= 3
 type Bed = one | two
 
 data Patch { x: Corner, y: Corner, wide: Reach, long: Reach }
 
+type Kind = summer | winter | bush
+
 // `manure` is 1 for a crop that likes it, and -1 for one that doesn't.
-table Plant | family: Str  | manure: Int | is_bush: Bool {
-  potato    | "nightshade" | 1           | false
-  tomato    | "nightshade" | 0           | false
-  pea       | "legume"     | -1          | false
-  currant   | "currant"    | 1           | true
+table Plant | family: Str  | manure: Int | kind: Kind {
+  potato    | "nightshade" | 1           | :summer
+  tomato    | "nightshade" | 0           | :summer
+  pea       | "legume"     | -1          | :summer
+  garlic    | "onion"      | -1          | :winter
+  currant   | "currant"    | 1           | :bush
+  raspberry | "rose"       | 1           | :bush
+}
+
+table Ailment | years: Few? {
+  blight      | 1
+  wilt        | 3
+  wet         | none
+}
+
+table Ailment.harms(self, family: Str) -> Bool {
+  :blight or :wilt | "nightshade" => true
+  :wilt            | "rose"       => true
+  :wet             | _            => true
+  _                | _            => false
 }
 
 type Step =
-  | plant(Plant, Patch, from: Tick, lasts: Reach)
+  | plant(Plant, Patch, from: Tick, lasts: Ticks?)
   | remove(number: Few, day: Tick)
   | strike(number: Few)
   | manure(Patch, day: Tick)
-  | blight(Patch, day: Tick)
+  | trouble(Ailment, Patch, day: Tick)
+  | cure(number: Few, day: Tick)
   | rest(Plant, years: Few)
   | draw(Bed, Patch)
   | rename(Bed, to: Bed)
   | erase(Bed)
 
-type What = plant(Plant) | manure | blight
+type What = plant(Plant) | manure | trouble(Ailment)
 
 data Entry { number: Int, what: What, from: Int, until: Int }
 
 type Model {
   diaries: Map<(Int, Int), List<Entry>> = Map(),
   beds: Map<Bed, Patch> = Map(),
-  rests: Map<Text, Int> = Map.of_pairs([("nightshade", 3), ("legume", 3), ("currant", 4)]),
+  rests: Map<Text, Int> =
+    Map.of_pairs([("nightshade", 3), ("legume", 3), ("onion", 3), ("currant", 4), ("rose", 4)]),
   count: Int = 0,
 }
 
@@ -66,7 +96,21 @@ fn Patch.rect(self) -> Rect {
 }
 
 fn day_of(tick: Int) -> Date {
-  Date.of(2010 + tick / 2, 3 + tick % 2 * 6, 15) else panic("a tick is within the calendar")
+  Date.of(2010 + tick / year, months[tick % year], 1) else panic("a tick is within the calendar")
+}
+
+// When the plant leaves its ground, or none if it can't stay for that long.
+fn Plant.end(self, from: Int, lasts: Int?) -> Int? {
+  if lasts is some(ticks) {
+    return if ticks <= 0 or (@kind is :bush and from + ticks > today) { none } else { from + ticks }
+  }
+
+  new_year = from - from % year + year
+  match @kind {
+    :summer => if from % year == october { new_year + year } else { new_year }
+    :winter => if from % year >= august { new_year + year } else { new_year }
+    :bush => for_ever
+  }
 }
 
 fn Model.diary(self, square: (Int, Int)) -> List<Entry> { @diaries.get(square) else [] }
@@ -79,25 +123,36 @@ fn Model.add(edit self, what: What, patch: Patch, from: Int, until: Int) {
 }
 
 fn Model.is_crowded(self) -> Bool {
-  for _, diary in @diaries {
-    for tick in 0..20 {
-      if diary.count(entry => entry.what is :plant(_) and entry.from <= tick < entry.until) > 1 {
-        return true
-      }
+  @diaries.any((_, diary) => {
+    plantings = diary.filter(entry => entry.what is :plant(_))
+    plantings.any(sown => plantings.count(entry => entry.from <= sown.from < entry.until) > 1)
+  })
+}
+
+fn Model.entry(self, number: Int) -> Entry? {
+  @diaries.values().flat_map(diary => diary).first_where(entry => entry.number == number)
+}
+
+fn Model.set_end(edit self, number: Int, until: Int) {
+  for square in @diaries.keys() {
+    for edit entry in @diaries.get_or_insert(square, []) {
+      if entry.number == number { entry.until = until }
     }
   }
-
-  false
 }
 
 // Returns false if the step has to be refused.
 fn Model.take_step(edit self, step: Step) -> Bool {
-  var is_possible = false
   match step {
     :plant(plant, patch, from, lasts) =>
-      @add(:plant(plant), patch, from, if plant.is_bush { for_ever } else { from + lasts })
-    :manure(patch, day) => @add(:manure, patch, day, day + 2)
-    :blight(patch, day) => @add(:blight, patch, day, day + 2)
+      @add(:plant(plant), patch, from, plant.end(from, lasts) else return false)
+    :manure(patch, day) => @add(:manure, patch, day, day + year)
+    :trouble(ailment, patch, day) => @add(
+      :trouble(ailment),
+      patch,
+      day,
+      ailment.years.map(years => day + years * year) else for_ever,
+    )
     :rest(plant, years) => @rests[plant.family] = years
     :draw(bed, patch) => @beds[bed] = patch
     :erase(bed) => return @beds.swap_remove(bed) is not none
@@ -106,39 +161,52 @@ fn Model.take_step(edit self, step: Step) -> Bool {
       patch = @beds.swap_remove(bed) else return false
       @beds[to] = patch
     }
-    :remove(number, day) => for square in squares(0, 0, side, side) {
-      for edit entry in @diaries.get_or_insert(square, []) {
-        if entry.number == number and entry.what is :plant(_) and entry.from < day {
-          entry.until = day
-          is_possible = true
-        }
-      }
+    :remove(number, day) => {
+      entry = @entry(number) else return false
+      :plant(plant) = entry.what else return false
+      @set_end(number, plant.end(entry.from, day - entry.from) else return false)
     }
-    :strike(number) => for square in squares(0, 0, side, side) {
-      if @diary(square).any(entry => entry.number == number) { is_possible = true }
-      @diaries.get_or_insert(square, []).retain(entry => entry.number != number)
+    :cure(number, day) => {
+      entry = @entry(number) else return false
+      if entry.what is not :trouble(_) or day <= entry.from { return false }
+      @set_end(number, day)
+    }
+    :strike(number) => {
+      if @entry(number) is none { return false }
+      for square in @diaries.keys() {
+        @diaries.get_or_insert(square, []).retain(entry => entry.number != number)
+      }
     }
   }
 
-  (is_possible or step is not :remove(_, _) | :strike(_)) and not @is_crowded()
+  not @is_crowded()
 }
 
-fn stay_of(garden: Garden, plant: Plant, from: Int, lasts: Int) -> Stay {
-  until: Date? = if plant.is_bush { none } else { day_of(from + lasts) }
-  Stay(garden.crop(Name(plant.name)), day_of(from), until, today())
+fn stay_of(garden: Garden, plant: Plant, from: Int, lasts: Ticks?) -> Stay {
+  until = lasts.map(ticks => day_of(from + ticks))
+  Stay(garden.crop(Name(plant.name)), day_of(from), until, day_of(today))
+}
+
+fn Ailment.trouble(self) -> Trouble {
+  families: List<Name> = match self {
+    :blight => [Name("nightshade")]
+    :wilt => [Name("nightshade"), Name("rose")]
+    :wet => []
+  }
+
+  Trouble { name: Name(@name), families }
 }
 
 fn apply(edit garden: Garden, step: Step) {
   match step {
     :plant(plant, patch, from, lasts) =>
       _ = garden.plant(stay_of(garden, plant, from, lasts), patch.rect())
-    :remove(number, day) => _ = garden.remove(number, day_of(day), today())
+    :remove(number, day) => _ = garden.remove(number, day_of(day), day_of(today))
+    :cure(number, day) => _ = garden.cure(number, day_of(day))
     :strike(number) => _ = garden.strike(number)
     :manure(patch, day) => _ = garden.spread_manure(patch.rect(), day_of(day))
-    :blight(patch, day) => {
-      blight = Trouble { name: Name("blight"), families: [Name("nightshade")] }
-      _ = garden.note_trouble(blight, patch.rect(), day_of(day), 1)
-    }
+    :trouble(ailment, patch, day) =>
+      _ = garden.note_trouble(ailment.trouble(), patch.rect(), day_of(day), ailment.years)
     :rest(plant, years) => garden.set_rest(Name(plant.family), years, false)
     :draw(bed, patch) => garden.draw_bed(Name(bed.name), patch.rect())
     :rename(bed, to) => garden.rename_bed(Name(bed.name), Name(to.name))
@@ -146,10 +214,12 @@ fn apply(edit garden: Garden, step: Step) {
   }
 }
 
-// How good the ground is for half a year of the plant, where lower is better. It's none if any
-// square is unfit.
-fn Model.score(self, ground: [(Int, Int)], plant: Plant, from: Int) -> (Int, Int)? {
-  until = if plant.is_bush { for_ever } else { from + 1 }
+// A planting that's asked about.
+data Wish { plant: Plant, from: Int, until: Int }
+
+// How good the ground is for the planting, where lower is better. It's none if any square is unfit.
+fn Model.score(self, ground: [(Int, Int)], wish: Wish) -> (Int, Int)? {
+  Wish { plant, from, until } = wish
   var manured = 0, last_grown = -1
   for square in ground {
     diary = @diary(square)
@@ -159,10 +229,11 @@ fn Model.score(self, ground: [(Int, Int)], plant: Plant, from: Int) -> (Int, Int
 
     for entry in diary {
       is_relative = entry.what is :plant(other) and other.family == plant.family
-      matters = entry.what is :plant(_) or (entry.what is :blight and plant.family == "nightshade")
+      matters =
+        entry.what is :plant(_) or (entry.what is :trouble(ailment) and ailment.harms(plant.family))
       gap = max(from - entry.until, entry.from - until)
       rest = @rests.get(plant.family) else panic("every family has a rest")
-      if matters and gap < if is_relative { 2 * rest } else { 0 } { return none }
+      if matters and gap < if is_relative { year * rest } else { 0 } { return none }
       if is_relative and entry.from < from { last_grown = max(last_grown, entry.until) }
     }
   }
@@ -171,20 +242,13 @@ fn Model.score(self, ground: [(Int, Int)], plant: Plant, from: Int) -> (Int, Int
 }
 
 // Tries every position in the bed, both ways round.
-fn Model.best_score(
-  self,
-  bed: Patch,
-  size: (Reach, Reach)?,
-  plant: Plant,
-  from: Int,
-) -> (Int, Int)? {
-  (one, other) = size else return @score(bed.squares(), plant, from)
+fn Model.best_score(self, bed: Patch, size: (Reach, Reach)?, wish: Wish) -> (Int, Int)? {
+  (one, other) = size else return @score(bed.squares(), wish)
   var scores = List<(Int, Int)>()
   for (wide, long) in [(one, other), (other, one)] {
     for (x, y) in bed.squares() {
       ground = squares(x, y, wide, long)
-      if ground.all(square => bed.squares().has(square))
-          and @score(ground, plant, from) is some(score) {
+      if ground.all(square => bed.squares().has(square)) and @score(ground, wish) is some(score) {
         scores.push(score)
       }
     }
@@ -193,31 +257,23 @@ fn Model.best_score(
   scores.min()
 }
 
-fn expect_same_ranking(
-  garden: Garden,
-  model: Model,
-  size: (Reach, Reach)?,
-  plant: Plant,
-  from: Int,
-) {
-  expected = model.beds
-    .filter_map((bed, patch) => (try model.best_score(patch, size, plant, from), "{bed.name}"))
-    .sorted()
-  shape = size.map(((width, length)) => Shape { width, length })
-  ranked = ranking.rank(garden, stay_of(garden, plant, from, 1), shape).map(spot => {
-    area = spot.area
-    ground = squares(area.west, area.south, area.east - area.west, area.north - area.south)
-    (model.score(ground, plant, from) else panic("unfit ground was recommended"), "{spot.bed}")
-  })
-
-  expect ranked == expected
+// The beds that have a place for the planting, best first.
+fn Model.ranking(self, size: (Reach, Reach)?, wish: Wish) -> List<((Int, Int), Text)> {
+  @beds.filter_map((bed, patch) => (try @best_score(patch, size, wish), "{bed.name}")).sorted()
 }
 
-test "the garden agrees with a diary of every square" (
-  steps: List<Step>,
-  size: (Reach, Reach),
-  from: Tick,
-) {
+fn squares_of(area: Rect) -> List<(Int, Int)> {
+  squares(area.west, area.south, area.east - area.west, area.north - area.south)
+}
+
+// A place that the program chose, as it would stand in the model's ranking.
+fn Model.judge(self, spot: Spot, wish: Wish) -> ((Int, Int), Text) {
+  score = @score(squares_of(spot.area), wish) else panic("unfit ground was recommended")
+  (score, "{spot.bed}")
+}
+
+// Takes the steps in a new garden and in the model, which have to refuse the same ones.
+fn after_steps(steps: [Step]) -> (Garden, Model) {
   var garden = Garden(Shape { width: side, length: side }), model = Model {}
   first_beds: List<Step> = [
     :draw(:one, Patch { x: 0, y: 0, wide: 3, long: 3 }),
@@ -232,6 +288,29 @@ test "the garden agrees with a diary of every square" (
     expect was_refused == not is_allowed
   }
 
+  (garden, model)
+}
+
+fn expect_same_diaries(garden: Garden, model: Model) {
+  for (x, y) in squares(0, 0, side, side) {
+    records = garden.history(Rect { west: x, south: y, east: x + 1, north: y + 1 })
+    entries = model.diary((x, y)).sorted_by(entry => entry.from)
+    expect records.map(record => record.number) == entries.map(entry => entry.number)
+    for at, entry in entries {
+      until: Date? = if entry.until == for_ever { none } else { day_of(entry.until) }
+      expect records[at].span == Span { from: day_of(entry.from), until }
+    }
+  }
+}
+
+test "the garden agrees with a diary of every square" (
+  steps: List<Step>,
+  size: (Reach, Reach),
+  from: Tick,
+  lasts: Reach,
+) {
+  (garden, model) = after_steps(steps)
+  expect_same_diaries(garden, model)
   for _, bed in model.beds {
     numbers =
       Set.of(bed.squares().flat_map(square => model.diary(square)).map(entry => entry.number))
@@ -239,8 +318,17 @@ test "the garden agrees with a diary of every square" (
       == numbers.keys().sorted()
   }
 
+  lengths: List<Ticks?> = [none, lasts]
+  sizes: List<(Reach, Reach)?> = [none, size]
   for plant in Plant.all {
-    expect_same_ranking(garden, model, none, plant, from)
-    expect_same_ranking(garden, model, size, plant, from)
+    for length in lengths {
+      wish = Wish { plant, from, until: plant.end(from, length) else continue }
+      stay = stay_of(garden, plant, from, length)
+      for wanted in sizes {
+        shape = wanted.map(((wide, long)) => Shape { width: wide, length: long })
+        expect ranking.rank(garden, stay, shape).map(spot => model.judge(spot, wish))
+          == model.ranking(wanted, wish)
+      }
+    }
   }
 }

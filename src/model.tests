@@ -8,6 +8,7 @@ import ./ground { Rect, Shape }
 import ./name { Name }
 import ./ranking { Spot }
 import ./stay { Stay }
+import ./strawberries { NewRow }
 import ./troubles { Trouble }
 
 const side = 5
@@ -34,13 +35,14 @@ data Patch { x: Corner, y: Corner, wide: Reach, long: Reach }
 type Kind = summer | winter | bush
 
 // `manure` is 1 for a crop that likes it, and -1 for one that doesn't.
-table Plant | family: Str  | manure: Int | kind: Kind {
-  potato    | "nightshade" | 1           | :summer
-  tomato    | "nightshade" | 0           | :summer
-  pea       | "legume"     | -1          | :summer
-  garlic    | "onion"      | -1          | :winter
-  currant   | "currant"    | 1           | :bush
-  raspberry | "rose"       | 1           | :bush
+table Plant  | family: Str  | manure: Int | kind: Kind {
+  potato     | "nightshade" | 1           | :summer
+  tomato     | "nightshade" | 0           | :summer
+  pea        | "legume"     | -1          | :summer
+  garlic     | "onion"      | -1          | :winter
+  currant    | "currant"    | 1           | :bush
+  raspberry  | "rose"       | 1           | :bush
+  strawberry | "rose"       | 0           | :bush
 }
 
 table Ailment | years: Few? {
@@ -58,6 +60,8 @@ table Ailment.harms(self, family: Str) -> Bool {
 
 type Step =
   | plant(Plant, Patch, from: Tick, lasts: Ticks?)
+  | plant_row(Patch, from: Tick, replaces: Few?)
+  | row_life(years: Reach)
   | remove(number: Few, day: Tick)
   | strike(number: Few)
   | manure(Patch, day: Tick)
@@ -78,6 +82,9 @@ type Model {
   rests: Map<Text, Int> =
     Map.of_pairs([("nightshade", 3), ("legume", 3), ("onion", 3), ("currant", 4), ("rose", 4)]),
   count: Int = 0,
+  row_life: Int = 4,
+  patches: Map<Int, Patch> = Map(),  // by the entry's number
+  replaced: Map<Int, Int> = Map(),   // the old row's number, by the new row's
 }
 
 fn squares(x: Int, y: Int, wide: Int, long: Int) -> List<(Int, Int)> {
@@ -117,6 +124,7 @@ fn Model.diary(self, square: (Int, Int)) -> List<Entry> { @diaries.get(square) e
 
 fn Model.add(edit self, what: What, patch: Patch, from: Int, until: Int) {
   @count += 1
+  @patches[@count] = patch
   for square in patch.squares() {
     @diaries.get_or_insert(square, []).push(Entry { number: @count, what, from, until })
   }
@@ -141,11 +149,29 @@ fn Model.set_end(edit self, number: Int, until: Int) {
   }
 }
 
+fn Model.standing_rows(self) -> List<Entry> {
+  @patches.keys()
+    .filter_map(number => @entry(number))
+    .filter(entry => entry.what is :plant(:strawberry) and entry.until == for_ever)
+}
+
 // Returns false if the step has to be refused.
 fn Model.take_step(edit self, step: Step) -> Bool {
   match step {
     :plant(plant, patch, from, lasts) =>
       @add(:plant(plant), patch, from, plant.end(from, lasts) else return false)
+    :plant_row(patch, from, replaces) => {
+      if replaces is some(number) {
+        if not @standing_rows().any(row => row.number == number and row.from < from) {
+          return false
+        }
+
+        @replaced[@count + 1] = number
+      }
+
+      @add(:plant(:strawberry), patch, from, for_ever)
+    }
+    :row_life(years) => @row_life = years
     :manure(patch, day) => @add(:manure, patch, day, day + year)
     :trouble(ailment, patch, day) => @add(
       :trouble(ailment),
@@ -201,6 +227,9 @@ fn apply(edit garden: Garden, step: Step) {
   match step {
     :plant(plant, patch, from, lasts) =>
       _ = garden.plant(stay_of(garden, plant, from, lasts), patch.rect())
+    :plant_row(patch, from, replaces) =>
+      _ = garden.plant(stay_of(garden, :strawberry, from, none), patch.rect(), none, replaces)
+    :row_life(years) => garden.row_life = years
     :remove(number, day) => _ = garden.remove(number, day_of(day), day_of(today))
     :cure(number, day) => _ = garden.cure(number, day_of(day))
     :strike(number) => _ = garden.strike(number)
@@ -329,6 +358,73 @@ test "the garden agrees with a diary of every square" (
         expect ranking.rank(garden, stay, shape).map(spot => model.judge(spot, wish))
           == model.ranking(wanted, wish)
       }
+    }
+  }
+}
+
+// The first August with room for a row, from the year that starts at `due`. Everything that ends
+// has ended and rested within twenty years.
+fn Model.first_august(self, size: (Reach, Reach), due: Int, now: Int) -> Wish? {
+  first = max(due, now)
+  for from in first..first + 20 * year {
+    wish = Wish { plant: :strawberry, from, until: for_ever }
+    if from % year == august and not @ranking(size, wish).is_empty() { return wish }
+  }
+
+  none
+}
+
+// Equally good patches can tie, so the model checks the program's choice and then plants it.
+fn Model.accept(edit self, new: NewRow, size: (Reach, Reach), wish: Wish) {
+  area = new.spot.area
+  wide = Reach.of(area.east - area.west) else panic("a new row is too wide")
+  long = Reach.of(area.north - area.south) else panic("a new row is too long")
+  bed = @beds.get(Bed.from_name("{new.spot.bed}") else panic("no such bed"))
+    else panic("an erased bed")
+  expect size == (wide, long) or size == (long, wide)
+  expect squares_of(area).all(square => bed.squares().has(square))
+  expect new.stay.span == Span { from: day_of(wish.from), until: none }
+  expect @judge(new.spot, wish) == @ranking(size, wish)[0]
+
+  for square in squares_of(area) {
+    entry = Entry { number: 0, what: :plant(:strawberry), from: wish.from, until: for_ever }
+    @diaries.get_or_insert(square, []).push(entry)
+  }
+}
+
+// Rows are narrow, so that there's often room for new ones, and they compete for it.
+data Row { x: Corner, y: Corner, is_long: Bool, from: Tick, replaces: Few? }
+type Rows = List<Row> where it.size <= 5
+
+test "the schedule agrees with trying every square in every August" (
+  rows: Rows,
+  steps: List<Step>,
+  now: Tick,
+) {
+  first_rows: List<Step> = rows.map(row => {
+    patch = Patch { x: row.x, y: row.y, wide: 1, long: if row.is_long { 3 } else { 2 } }
+    Step.plant_row(patch, row.from, row.replaces)
+  })
+
+  (garden, model) = after_steps(first_rows + steps)
+  standing = model.standing_rows().sorted_by(row => row.from)
+  renewals = strawberries.schedule(garden, day_of(now))
+  expect renewals.map(renewal => renewal.row.number) == standing.map(row => row.number)
+
+  var planned = copy model
+  for at, row in standing {
+    plan = renewals[at].plan
+    due = (row.from / year + model.row_life) * year
+    size = (model.patches[row.number].wide, model.patches[row.number].long)
+    expect renewals[at].due_year == day_of(due).year
+    if model.standing_rows().first_where(new => model.replaced.get(new.number) == row.number)
+        is some(new) {
+      expect plan is :recorded(record) and record.number == new.number
+    } else if planned.first_august(size, due, now) is some(wish) {
+      :advised(new) = plan else panic("a row that has room was given none")
+      planned.accept(new, size, wish)
+    } else {
+      expect plan is :nowhere
     }
   }
 }

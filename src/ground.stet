@@ -34,6 +34,11 @@ pub fn Rect.overlaps(self, other: Rect) -> Bool {
 // The ground that's in both rectangles, if there's any.
 pub fn Rect.shared_with(self, other: Rect) -> Rect? {
   claim (result is not none) == @overlaps(other)
+  claim if result is some(shared) {
+    every x: Int, y: Int {
+      shared.covers(x, y) == (@covers(x, y) and other.covers(x, y))
+    }
+  }
 
   if not @overlaps(other) { return none }
   Rect {
@@ -45,10 +50,19 @@ pub fn Rect.shared_with(self, other: Rect) -> Rect? {
 }
 
 pub fn Rect.contains(self, inner: Rect) -> Bool {
+  claim result == every x: Int, y: Int {
+    if inner.covers(x, y) { @covers(x, y) }
+  }
+
+  prove inner.covers(inner.west, inner.south) and inner.covers(inner.east - 1, inner.north - 1)
   @west <= inner.west and inner.east <= @east and @south <= inner.south and inner.north <= @north
 }
 
-pub fn Rect.shape(self) -> Shape { Shape { width: @east - @west, length: @north - @south } }
+pub fn Rect.shape(self) -> Shape {
+  claim @west + result.width == @east and @south + result.length == @north
+
+  Shape { width: @east - @west, length: @north - @south }
+}
 
 // How much of this rectangle is under at least one of the covers, rounded down.
 pub fn Rect.percent_under(self, covers: [Rect]) -> Int {
@@ -79,6 +93,8 @@ pub fn Shape.whole(self) -> Rect { Rect { west: 0, south: 0, east: @width, north
 
 // Whether the area is on a plot of this shape.
 pub fn Shape.has_room_for(self, area: Rect) -> Bool {
+  claim result == @whole().contains(area)
+
   area.east <= @width and area.north <= @length
 }
 

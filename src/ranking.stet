@@ -69,8 +69,13 @@ fn best_patch(soil: Soil, bed: Name, area: Rect, shape: Shape, appetite: Appetit
   best
 }
 
+// Whether the patch is inside the bed and has this size, running either way.
 pub spec fn is_patch_of(patch: Rect, bed: Rect, shape: Shape) -> Bool {
-  bed.contains(patch) and (patch.shape() == shape or patch.shape() == shape.turned())
+  wide = patch.east - patch.west
+  long = patch.north - patch.south
+  bed.contains(patch)
+    and ((wide == shape.width and long == shape.length)
+      or (wide == shape.length and long == shape.width))
 }
 
 // The beds that suit the crop, best first. Given a shape, it's the best such patch in each bed.

@@ -78,6 +78,14 @@ pub fn obstacles(garden: Garden, stay: Stay, area: Rect) -> List<Obstacle> {
     }
   }
 
+  claim if succeeds and garden.rests.get(stay.crop.family) is some(rest) {
+    every obstacle in result {
+      garden.records.has(obstacle.record)
+        and obstacle.record.area.overlaps(area)
+        and rules_out(obstacle.record, stay, rest)
+    }
+  }
+
   rest = garden.rest(stay.crop.family)
   garden.history(area)
     .filter_map(record => objection(record, stay, rest).map(reason => Obstacle { record, reason }))

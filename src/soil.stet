@@ -15,7 +15,7 @@ pub fn Soil.under(garden: Garden, stay: Stay, area: Rect) -> Soil {
   claim if succeeds { result.is_clear(area) == rotation.suits(garden, stay, area) }
   claim if succeeds {
     every part: Rect {
-      if area.contains(part) and result.is_clear(part) { rotation.suits(garden, stay, part) }
+      if area.contains(part) { result.is_clear(part) == rotation.suits(garden, stay, part) }
     }
   }
 
@@ -37,7 +37,7 @@ pub fn Soil.under(garden: Garden, stay: Stay, area: Rect) -> Soil {
 // Leaves out what doesn't touch the area, so that questions about it are quicker.
 pub fn Soil.within(self, area: Rect) -> Soil {
   claim every part: Rect {
-    if area.contains(part) and result.is_clear(part) { @is_clear(part) }
+    if area.contains(part) { result.is_clear(part) == @is_clear(part) }
   }
 
   Soil {
@@ -48,6 +48,8 @@ pub fn Soil.within(self, area: Rect) -> Soil {
 }
 
 pub fn Soil.areas(self) -> List<Rect> {
+  claim every blocked in @blocked { result.has(blocked) }
+
   @blocked + @manured + @relatives.map(relative => relative.area)
 }
 

@@ -3,7 +3,7 @@ import time { Date }
 import ./crops { Crop }
 import ./garden { Garden }
 import ./ground { Shape }
-import ./ranking { Spot }
+import ./ranking { Spot, is_patch_of }
 import ./record { Record }
 import ./rotation { suits }
 import ./stay { Stay }
@@ -17,18 +17,33 @@ pub type Plan = advised(NewRow) | recorded(Record) | nowhere
 
 pub data Renewal { row: Record, due_year: Int, plan: Plan }
 
-spec fn is_sound(garden: Garden, new: NewRow, year: Int, today: Date) -> Bool {
+// Whether the new row has this size, lies in the bed that it names, and goes in on suitable ground
+// in an August that's neither past nor before the year.
+spec fn is_sound(garden: Garden, new: NewRow, shape: Shape, year: Int, today: Date) -> Bool {
   suits(garden, new.stay, new.spot.area)
+    and garden.beds.get(new.spot.bed) is some(bed)
+    and is_patch_of(new.spot.area, bed, shape)
     and new.stay.span.until is none
+    and new.stay.span.from.month == 8
     and new.stay.span.from.year >= year
     and new.stay.span.from >= today
+}
+
+// Whether the new row is the old one's crop, whatever the gardener now says of its taste for
+// manure.
+spec fn is_same_crop(row: Record, crop: Crop) -> Bool {
+  row.event is :planting(was)
+    and was.name == crop.name
+    and was.family == crop.family
+    and was.habit == crop.habit
 }
 
 // The best place for a new row in that year, if there's one.
 fn new_row_in(garden: Garden, crop: Crop, shape: Shape, year: Int, today: Date) -> NewRow? {
   require crop.habit is :strawberry
+  require year > today.year or (year == today.year and today.month <= planting_month)
   claim if succeeds and result is some(new) {
-    is_sound(garden, new, year, today) and new.stay.crop == crop
+    is_sound(garden, new, shape, year, today) and new.stay.crop == crop
   }
 
   season_start = try Date.of(year, planting_month, 1)
@@ -40,7 +55,7 @@ fn new_row_in(garden: Garden, crop: Crop, shape: Shape, year: Int, today: Date) 
 fn first_new_row(garden: Garden, crop: Crop, shape: Shape, due_year: Int, today: Date) -> NewRow? {
   require crop.habit is :strawberry
   claim if succeeds and result is some(new) {
-    is_sound(garden, new, due_year, today) and new.stay.crop == crop
+    is_sound(garden, new, shape, due_year, today) and new.stay.crop == crop
   }
 
   var too_soon =
@@ -72,7 +87,7 @@ fn replacement_of(garden: Garden, row: Record) -> Record? {
 pub fn schedule(garden: Garden, today: Date) -> List<Renewal> {
   claim if succeeds {
     every record in garden.records {
-      if record.is_standing_row() {
+      if is_standing(record) {
         any renewal in result { renewal.row == record }
       }
     }
@@ -80,8 +95,34 @@ pub fn schedule(garden: Garden, today: Date) -> List<Renewal> {
 
   claim if succeeds {
     every renewal in result {
+      garden.records.has(renewal.row)
+        and is_standing(renewal.row)
+        and renewal.due_year == renewal.row.span.from.year + garden.row_life
+    }
+  }
+
+  claim if succeeds {
+    every i in 0..result.size {
+      every j in 0..i { result[j].row.span.from <= result[i].row.span.from }
+    }
+  }
+
+  claim if succeeds {
+    every renewal in result {
       if renewal.plan is :advised(new) {
-        is_sound(garden, new, renewal.row.span.from.year + garden.row_life, today)
+        is_sound(garden, new, renewal.row.area.shape(), renewal.due_year, today)
+          and is_same_crop(renewal.row, new.stay.crop)
+      }
+    }
+  }
+
+  // A row is called replaced exactly when a standing row names it.
+  claim if succeeds {
+    every renewal in result {
+      if renewal.plan is :recorded(new) {
+        garden.records.has(new) and is_standing(new) and new.replaces == renewal.row.number
+      } else {
+        not any new in garden.records { is_standing(new) and new.replaces == renewal.row.number }
       }
     }
   }
@@ -94,6 +135,7 @@ pub fn schedule(garden: Garden, today: Date) -> List<Renewal> {
   for at, row in rows {
     invariant renewals.size == at and every i in 0..at { renewals[i].row == rows[i] }
     invariant planned.rests == garden.rests
+      and planned.beds == garden.beds
       and every record in garden.records { planned.records.has(record) }
     invariant every renewal in renewals {
       if renewal.plan is :advised(new) { is_reserved(planned, new) }
@@ -115,6 +157,14 @@ pub fn schedule(garden: Garden, today: Date) -> List<Renewal> {
   }
 
   renewals
+}
+
+// A strawberry row that nobody has removed or struck out.
+spec fn is_standing(record: Record) -> Bool {
+  record.event is :planting(crop)
+    and crop.habit is :strawberry
+    and record.span.until is none
+    and not record.is_struck
 }
 
 spec fn is_reserved(planned: Garden, new: NewRow) -> Bool {

@@ -140,6 +140,14 @@ pub fn Garden.plant(
 
   claim @records == if succeeds { old @records + [result] } else { old @records }
 
+  // Only the plot's edge and another planting can turn it down.
+  claim if replaces is none {
+    succeeds
+      == (@plot.has_room_for(area) and not any other in old @records {
+        other.is_planting() and other.area.overlaps(area) and other.span.overlaps(stay.span)
+      })
+  }
+
   record = Record {
     number: @records.size + 1,
     event: :planting(stay.crop),

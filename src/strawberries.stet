@@ -2,7 +2,8 @@
 import time { Date }
 import ./crops { Crop }
 import ./garden { Garden }
-import ./ground { Shape }
+import ./ground { Rect, Shape }
+import ./name { Name }
 import ./ranking { Spot, is_patch_of }
 import ./record { Record }
 import ./rotation { suits }
@@ -38,24 +39,83 @@ spec fn is_same_crop(row: Record, crop: Crop) -> Bool {
     and was.habit == crop.habit
 }
 
+// Whether a row of this family could be advised for that stay, if there were room. It goes in on
+// 1 August, or today if August has begun.
+spec fn is_in_season(stay: Stay, family: Name, today: Date) -> Bool {
+  day = stay.span.from
+  stay.crop.family == family
+    and stay.span.until is none
+    and day.month == 8
+    and day >= today
+    and (day.day == 1 or day == today)
+}
+
+spec fn is_in_a_bed(garden: Garden, patch: Rect, shape: Shape) -> Bool {
+  any _, bed in garden.beds { is_patch_of(patch, bed, shape) }
+}
+
+// Whether no bed has a suitable patch in any of the Augusts from the first year to the last.
+spec fn is_full(
+  garden: Garden,
+  family: Name,
+  shape: Shape,
+  first: Int,
+  last: Int,
+  today: Date,
+) -> Bool {
+  every stay: Stay, patch: Rect {
+    if is_in_season(stay, family, today)
+        and first <= stay.span.from.year <= last
+        and is_in_a_bed(garden, patch, shape) {
+      not suits(garden, stay, patch)
+    }
+  }
+}
+
 // The best place for a new row in that year, if there's one.
 fn new_row_in(garden: Garden, crop: Crop, shape: Shape, year: Int, today: Date) -> NewRow? {
   require crop.habit is :strawberry
   require year > today.year or (year == today.year and today.month <= planting_month)
+  claim if garden.rests.has(crop.family) { succeeds }
   claim if succeeds and result is some(new) {
-    is_sound(garden, new, shape, year, today) and new.stay.crop == crop
+    is_sound(garden, new, shape, year, today)
+      and new.stay.crop == crop
+      and new.stay.span.from.year == year
+      and is_in_season(new.stay, crop.family, today)
+  }
+
+  claim if succeeds and result is none and year <= last_year {
+    is_full(garden, crop.family, shape, 0, year, today)
   }
 
   season_start = try Date.of(year, planting_month, 1)
   stay = Stay(crop, if season_start < today { today } else { season_start }, none, today)
+  prove every sooner: Stay, patch: Rect {
+    if is_in_season(sooner, crop.family, today)
+        and sooner.span.from.year <= year
+        and suits(garden, sooner, patch) {
+      suits(garden, stay, patch)
+    }
+  } by {
+    rotation.waiting_keeps_ground_suitable(garden, sooner, stay, patch)
+  }
+
   NewRow { stay, spot: try ranking.rank(garden, stay, shape).first() }
 }
 
 // The best place in the first August that has one, from the year that the old row is due.
 fn first_new_row(garden: Garden, crop: Crop, shape: Shape, due_year: Int, today: Date) -> NewRow? {
   require crop.habit is :strawberry
+  claim if garden.rests.has(crop.family) { succeeds }
   claim if succeeds and result is some(new) {
-    is_sound(garden, new, shape, due_year, today) and new.stay.crop == crop
+    is_sound(garden, new, shape, due_year, today)
+      and new.stay.crop == crop
+      and is_in_season(new.stay, crop.family, today)
+      and is_full(garden, crop.family, shape, due_year, new.stay.span.from.year - 1, today)
+  }
+
+  claim if succeeds and result is none {
+    is_full(garden, crop.family, shape, due_year, last_year, today)
   }
 
   var too_soon =
@@ -67,6 +127,9 @@ fn first_new_row(garden: Garden, crop: Crop, shape: Shape, due_year: Int, today:
   if too_soon >= soon_enough { return none }
   var found = try new_row_in(garden, crop, shape, soon_enough, today)
   while soon_enough - too_soon > 1 {
+    invariant found.stay.span.from.year == soon_enough
+    invariant is_full(garden, crop.family, shape, 0, too_soon, today)
+
     year = (too_soon + soon_enough) / 2
     if new_row_in(garden, crop, shape, year, today) is some(sooner) {
       found = sooner
@@ -85,6 +148,7 @@ fn replacement_of(garden: Garden, row: Record) -> Record? {
 
 // A plan for every standing row. The oldest rows choose first.
 pub fn schedule(garden: Garden, today: Date) -> List<Renewal> {
+  claim if can_be_planned(garden) { succeeds }
   claim if succeeds {
     every record in garden.records {
       if is_standing(record) {
@@ -129,6 +193,11 @@ pub fn schedule(garden: Garden, today: Date) -> List<Renewal> {
 
   claim if succeeds { share_no_ground(result) }
 
+  // A row is sent nowhere, or made to wait, only if older rows have taken all the room there is.
+  claim if succeeds {
+    every i in 0..result.size { misses_no_room(garden, result[..i], result[i], today) }
+  }
+
   // Each new row is planted in a copy of the garden, which keeps the later ones off its ground.
   var planned = copy garden, renewals = List<Renewal>()
   rows = garden.records.filter(record => record.is_standing_row()).sorted_by(row => row.span.from)
@@ -136,12 +205,26 @@ pub fn schedule(garden: Garden, today: Date) -> List<Renewal> {
     invariant renewals.size == at and every i in 0..at { renewals[i].row == rows[i] }
     invariant planned.rests == garden.rests
       and planned.beds == garden.beds
+      and planned.plot == garden.plot
       and every record in garden.records { planned.records.has(record) }
     invariant every renewal in renewals {
       if renewal.plan is :advised(new) { is_reserved(planned, new) }
     }
 
     invariant share_no_ground(renewals)
+    invariant every record in planned.records {
+      garden.records.has(record) or any renewal in renewals {
+        renewal.plan is :advised(new) and new.spot.area == record.area
+      }
+    }
+
+    invariant every i in 0..at { misses_no_room(garden, renewals[..i], renewals[i], today) }
+
+    prove every stay: Stay, patch: Rect {
+      if suits(garden, stay, patch) and not is_promised(renewals, patch) {
+        suits(planned, stay, patch)
+      }
+    }
 
     :planting(planted) = row.event else panic("a row is a planting")
     crop = Crop { ..planted, manure: garden.crop(planted.name).manure }
@@ -159,12 +242,42 @@ pub fn schedule(garden: Garden, today: Date) -> List<Renewal> {
   renewals
 }
 
+// Only a file that was edited by hand should break this.
+spec fn can_be_planned(garden: Garden) -> Bool {
+  (every _, bed in garden.beds { garden.plot.has_room_for(bed) })
+    and every record in garden.records {
+      if is_standing(record) and record.event is :planting(planted) {
+        garden.rests.has(planted.family) and any crop in garden.crops { crop.name == planted.name }
+      }
+    }
+}
+
 // A strawberry row that nobody has removed or struck out.
 spec fn is_standing(record: Record) -> Bool {
   record.event is :planting(crop)
     and crop.habit is :strawberry
     and record.span.until is none
     and not record.is_struck
+}
+
+spec fn is_promised(renewals: [Renewal], patch: Rect) -> Bool {
+  any renewal in renewals {
+    renewal.plan is :advised(new) and new.spot.area.overlaps(patch)
+  }
+}
+
+// Whether the row has a replacement by every August with room that the earlier rows left over.
+spec fn misses_no_room(garden: Garden, earlier: [Renewal], renewal: Renewal, today: Date) -> Bool {
+  renewal.plan is :recorded(_) or every stay: Stay, patch: Rect {
+    if renewal.row.event is :planting(crop)
+        and is_in_season(stay, crop.family, today)
+        and stay.span.from.year >= renewal.due_year
+        and is_in_a_bed(garden, patch, renewal.row.area.shape())
+        and suits(garden, stay, patch)
+        and not is_promised(earlier, patch) {
+      renewal.plan is :advised(new) and new.stay.span.from <= stay.span.from
+    }
+  }
 }
 
 spec fn is_reserved(planned: Garden, new: NewRow) -> Bool {

@@ -12,6 +12,11 @@ import ./store
 import ./troubles { CommonTrouble, Trouble }
 
 pub fn run(command: Command, path: Path, today: Date) -> Text {
+  // A record is only ended or struck out by the command for that, and only the one that it names.
+  claim before Garden.remove(_, number, _, _) { command is :remove(named, _) and named == number }
+  claim before Garden.cure(_, number, _) { command is :cure(named, _) and named == number }
+  claim before Garden.strike(_, number) { command is :strike(named) and named == number }
+
   match command {
     :init(size) => {
       store.create(path, Garden(size))
@@ -72,6 +77,8 @@ pub fn run(command: Command, path: Path, today: Date) -> Text {
 }
 
 fn change_bed(edit garden: Garden, change: BedCommand) -> Text {
+  claim garden.records == old garden.records
+
   match change {
     :draw(name, area) => {
       reply = if garden.beds.get(name) is some(was) {

@@ -1,7 +1,7 @@
 // Everything that's remembered about one garden, and the only ways to change it.
 import json { Json }
 import time { Date }
-import ./calendar { Span, Years }
+import ./calendar { Span, Years, have_passed }
 import ./crops { Crop }
 import ./ground { Rect, Shape }
 import ./name { Name }
@@ -30,14 +30,33 @@ pub type Garden {
     every j in 0..i { not @records[i].clashes_with(@records[j]) }
   }
 
-  // Nothing that's done to beds, crops or the plot touches what has been recorded. A record only
-  // changes when the gardener names it by its number.
+  // Nothing that's done to beds, crops or the plot touches what has been recorded.
+  claim every method except [plant, spread_manure, note_trouble, add, remove, cure, strike] {
+    @records == old @records
+  }
+
+  // A record only changes when the gardener names it by its number.
   claim every method except [remove, cure, strike] {
     @records.size >= (old @records).size
       and every i in 0..(old @records).size { @records[i] == (old @records)[i] }
   }
 
+  // A rest period only changes when the gardener sets it.
+  claim every method except [set_rest] { @rests == old @rests }
+
 pub Garden is Json { is_saved = true }
+
+// Whether every record of the earlier garden is still here, on the same ground and from the same
+// day. It may have been ended or struck out.
+pub spec fn Garden.remembers(self, earlier: Garden) -> Bool {
+  @records.size >= earlier.records.size and every i, was in earlier.records {
+    now = @records[i]
+    now.event == was.event
+      and now.area == was.area
+      and now.span.from == was.span.from
+      and now.note == was.note
+  }
+}
 
 pub fn Garden.new(plot: Shape) -> Garden {
   Garden { plot, beds: Map(), rests: crops.usual_rests(), crops: crops.common_crops() }
@@ -100,6 +119,12 @@ pub fn Garden.rest(self, family: Name) -> Years {
 
 // A family has to be called new, or a mistyped name would seem to have changed a rest period.
 pub fn Garden.set_rest(edit self, family: Name, years: Years, may_be_new: Bool) {
+  claim succeeds == (may_be_new or (old @rests).has(family))
+  claim if succeeds { @rests.get(family) == years }
+  claim every other: Name {
+    other == family or @rests.get(other) == (old @rests).get(other)
+  }
+
   if not may_be_new { _ = @rest(family) }
   @rests[family] = years
 }
@@ -171,6 +196,15 @@ pub fn Garden.plant(
 
 // Manure counts as fresh for a year.
 pub fn Garden.spread_manure(edit self, area: Rect, day: Date, note: Text? = none) -> Record {
+  claim succeeds == @plot.has_room_for(area)
+  claim @records == if succeeds { old @records + [result] } else { old @records }
+  claim if succeeds {
+    result.event is :manure
+      and result.area == area
+      and result.span.from == day
+      and not result.is_struck
+  }
+
   span = Span { from: day, until: calendar.years_after(day, 1) }
   @add(Record { number: @records.size + 1, event: :manure, area, span, note })
 }
@@ -184,6 +218,18 @@ pub fn Garden.note_trouble(
   years: Years?,
   note: Text? = none,
 ) -> Record {
+  claim @records == if succeeds { old @records + [result] } else { old @records }
+  claim if succeeds {
+    result.event == :trouble(trouble) and result.area == area and not result.is_struck
+  }
+
+  claim if succeeds {
+    every day: Date {
+      result.span.has(day)
+        == (seen <= day and not (years is some(count) and have_passed(count, seen, day)))
+    }
+  }
+
   for family in trouble.families { _ = @rest(family) }
   until = if years is some(count) { calendar.years_after(seen, count) } else { none }
   if not calendar.is_before(seen, until) { fail Refusal.ends_too_soon(seen) }
@@ -225,6 +271,12 @@ pub fn Garden.remove(edit self, number: Int, day: Date, today: Date) -> Record {
   claim if succeeds {
     was = (old @records)[number - 1]
     @records[number - 1] == Record { ..was, span: Span { from: was.span.from, until: day } }
+  }
+
+  // A bush is never taken to be gone on the strength of a plan.
+  claim if succeeds {
+    (old @records)[number - 1].event is :planting(crop)
+      and (crop.habit is :annual | :winter or day <= today)
   }
 
   was = @record(number)

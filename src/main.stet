@@ -9,6 +9,14 @@ import zone
 import ./command_line { Options }
 import ./commands
 import ./refusal { Refusal }
+import ./store
+
+// Whatever the command, a saved garden has every record that was just read from its file.
+claim before store.encode(now) inside store.change, store.create {
+  not store.decode called or (last store.decode returned was and now.remembers(was))
+}
+
+claim never uses files except [files.read, store.create, store.change]
 
 fn stop(exit_code: u8, message: Str) -> u8 {
   io.report(exit_code, "garden: {system.unquoted_line(message)}")

@@ -22,6 +22,8 @@ fn decode(saved: [u8]) -> Garden {
 }
 
 pub fn create(path: Path, garden: Garden) {
+  claim never uses files except [io.save_new]
+
   io.save_new(path, encode(garden)) catch io.Error { reason: :exists, .. } { fail Problem.exists }
 }
 
@@ -32,6 +34,9 @@ pub fn load(path: Path) -> Garden {
 // Applies a change and saves it, while other runs wait. Returns the change's reply, which is then
 // safe to show. If the change fails, nothing is saved.
 pub fn change<E>(path: Path, apply: pure fn(edit Garden) -> Text fails E) -> Text {
+  claim never uses files except [io.update]
+  claim before encode(_) { decode returned _ }
+
   var reply = ""
   io.update(path, saved => {
     var garden = decode(saved else fail Problem.missing)

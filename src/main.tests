@@ -423,6 +423,29 @@ test "a missing, existing or damaged file is never replaced" with scenarios {
   })
 }
 
+test "a file that was edited to break a rule is refused, and left as it is" with scenarios {
+  with_garden(() => {
+    _ = run("plant pea 0,0,1x1 --on 2026-05-01")
+    _ = run("plant bean 1,0,1x1 --on 2026-05-01 --until 2026-09-01")
+    saved = read_file("garden.json") else panic("the garden was saved")
+    for (was, now) in [
+      ("1,0,1x1", "0.99,0,1x1"),
+      (`"number": 2`, `"number": 1`),
+      ("2026-09-01", "2026-05-01"),
+      (`"number": 2`, `"number": 2, "yield": 3`),  // Saving would lose what it doesn't know.
+    ] {
+      edited = saved.replace(was, now)
+      write_file("garden.json", edited)
+      for command in ["history", "manure west"] {
+        outcome = run_command(command)
+        expect outcome == CommandResult { exit_code: 3, stderr: outcome.stderr }
+        expect outcome.stderr.contains("can't be understood, and was left as it is")
+        expect read_file("garden.json") == edited
+      }
+    }
+  })
+}
+
 table Concurrent | arguments: Str {
   draw           | "bed draw west 0,5,2x4"
   rename         | "bed rename west gate"

@@ -32,6 +32,14 @@ test "a crop on record keeps its family and habit" {
   expect garden.define_crop(Crop { ..pea, manure: :likes }) succeeds
 }
 
+test "a record that's struck out no longer holds the plot or its crop as they are" {
+  var garden = empty_garden()
+  grow(edit garden, "pea", "0,29,1x1", "2026-05-01")
+  _ = garden.strike(1)
+  expect garden.resize(Shape { width: 2000, length: 2900 }) succeeds
+  expect garden.define_crop(Crop { ..garden.crop(Name("pea")), family: Name("grass") }) succeeds
+}
+
 test "a file that was edited to hold overlapping plantings is refused" {
   var garden = empty_garden()
   grow(edit garden, "pea", "0,0,1x1", "2026-05-01")

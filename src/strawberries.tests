@@ -46,6 +46,15 @@ test "a new row waits until some ground is free and has rested" {
   expect plans(garden, "2027-06-01") == "#1 2028-08-01 1,0,1x4; #2 2031-08-01 0,0,1x4"
 }
 
+test "a new row follows what the gardener now says of its taste for manure" {
+  var garden = garden_with_spare_bed()
+  grow(edit garden, "strawberry", "10,0,1x4", "2023-08-20")
+  _ = garden.spread_manure(rect("1,0,1x4"), date("2026-10-01"))
+  expect plans(garden, "2027-03-01") == "#1 2027-08-01 0,0,1x4"
+  garden.define_crop(Crop { ..garden.crop(Name("strawberry")), manure: :likes })
+  expect plans(garden, "2027-03-01") == "#1 2027-08-01 1,0,1x4"
+}
+
 test "a row is never replaced on its own ground" {
   var garden = garden_with_spare_bed()
   grow(edit garden, "strawberry", "0,0,2x4", "2020-08-20")

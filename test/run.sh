@@ -32,3 +32,12 @@ garden history > out
 [ "$(grep -c ' pea ' out)" -eq 10 ]
 [ "$(grep -c ' currant ' out)" -eq 1 ]
 [ "$(sort code.* | tr -d '\n')" = 0111111111 ]
+
+# If the reply can't be written, the exit code says so, and the record is still kept.
+if [ -w /dev/full ]; then
+  code=0
+  garden manure well --on 2026-10-10 > /dev/full 2> err || code=$?
+  [ "$code" -eq 3 ]
+  grep -qF 'the command was carried out' err
+  garden history well | grep -qF ' manure '
+fi

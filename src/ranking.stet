@@ -48,7 +48,6 @@ fn starts(low: Centimetres, high: Centimetres, extent: Extent, edges: [Int]) -> 
   }
 
   found.sort()
-  prove every edge in edges { found.has(edge) }
   found.dedup()
   prove every edge in edges { found.has(edge) }
   found.filter(start => low <= start <= high - extent)

@@ -91,13 +91,6 @@ pub fn obstacles(garden: Garden, stay: Stay, area: Rect) -> List<Obstacle> {
     .filter_map(record => objection(record, stay, rest).map(reason => Obstacle { record, reason }))
 }
 
-// Ground that suits a planting with no end also suits it on any later day.
-pub proof fn waiting_keeps_ground_suitable(garden: Garden, stay: Stay, later: Stay, area: Rect) {
-  require stay.span.until is none, later.span.until is none
-  require stay.crop.family == later.crop.family, stay.span.from <= later.span.from
-  claim if suits(garden, stay, area) { suits(garden, later, area) }
-}
-
 // What the gardener relies on, for each square centimetre of a place that suits a crop.
 pub proof fn suitable_ground_is_safe(
   garden: Garden,

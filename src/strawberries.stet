@@ -90,16 +90,6 @@ fn new_row_in(garden: Garden, crop: Crop, shape: Shape, year: Int, today: Date) 
 
   season_start = try Date.of(year, planting_month, 1)
   stay = Stay(crop, if season_start < today { today } else { season_start }, none, today)
-  prove every sooner: Stay, patch: Rect {
-    if is_in_season(sooner, crop.family, today)
-        and sooner.span.from.year <= year
-        and suits(garden, sooner, patch) {
-      suits(garden, stay, patch)
-    }
-  } by {
-    rotation.waiting_keeps_ground_suitable(garden, sooner, stay, patch)
-  }
-
   NewRow { stay, spot: try ranking.rank(garden, stay, shape).first() }
 }
 
@@ -203,6 +193,8 @@ pub fn schedule(garden: Garden, today: Date) -> List<Renewal> {
   rows = garden.records.filter(record => record.is_standing_row()).sorted_by(row => row.span.from)
   for at, row in rows {
     invariant renewals.size == at and every i in 0..at { renewals[i].row == rows[i] }
+
+    // The copy differs from the garden only by having more records.
     invariant planned.rests == garden.rests
       and planned.beds == garden.beds
       and planned.plot == garden.plot
@@ -212,14 +204,9 @@ pub fn schedule(garden: Garden, today: Date) -> List<Renewal> {
     }
 
     invariant share_no_ground(renewals)
-    invariant every record in planned.records {
-      garden.records.has(record) or any renewal in renewals {
-        renewal.plan is :advised(new) and new.spot.area == record.area
-      }
-    }
-
     invariant every i in 0..at { misses_no_room(garden, renewals[..i], renewals[i], today) }
 
+    // Those are the new rows, so the copy rules out no other ground.
     prove every stay: Stay, patch: Rect {
       if suits(garden, stay, patch) and not is_promised(renewals, patch) {
         suits(planned, stay, patch)

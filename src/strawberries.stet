@@ -155,9 +155,13 @@ pub fn schedule(garden: Garden, today: Date) -> List<Renewal> {
     }
   }
 
+  // No row is listed twice, and the oldest come first.
   claim if succeeds {
     every i in 0..result.size {
-      every j in 0..i { result[j].row.span.from <= result[i].row.span.from }
+      every j in 0..i {
+        result[j].row.number != result[i].row.number
+          and result[j].row.span.from <= result[i].row.span.from
+      }
     }
   }
 

@@ -4,6 +4,7 @@
 - **Is a rest counted in seasons or by the date?** By the date: ground that was cleared on 10 September 2023 has had a three-year rest on 10 September 2026. Counting seasons would put autumn garlic in the wrong year.
 - **What if the family plants against the advice?** It's recorded, with a warning, since the memory has to hold what really grew. Only an overlap is refused.
 - **Which places are ranked?** The beds, or patches inside them. The program doesn't know where the house and the paths are, so it never suggests ground outside a bed. Any rectangle on the plot can still be checked or planted.
+- **Should a new strawberry row wait a year for ground that's ready in mid-August?** It does now. Each August is judged on the 1st, or today once it has begun, so ground that has rested on 15 August 2031 is scheduled for 1 August 2032.
 - **What do manure and soil troubles do to the advice?** A trouble rules ground out for the families that it harms. Manure only changes the order of the places.
 
 ## Rules that must always hold
@@ -26,10 +27,11 @@
 - Plantings can be recorded ahead. The advice keeps their ground free, and keeps relatives off it for a rest period before them.
 - A bush or a strawberry row can't be recorded as removed on a day that hasn't come.
 - A planting is removed whole, so record separately the bushes or rows that may be dug out separately. Removing it again corrects the date.
+- A cure sets the day that a trouble ends, even if that's still to come or is later than the end that it had.
 - A record that's struck out stays in the file and keeps its number, but isn't shown or counted.
 - A changed rest period applies to all of the history. A crop's family and habit can't change while it's on record.
 - Manure is fresh for a year from the day that it's spread. Ranking goes by the whole percent of a place that's under it, and a full tie goes by the bed's name.
 - Blight, clubroot, potato-nematode, white-rot and wilt have usual families and durations. Any other trouble harms every family until it's cured, unless `--harms` or `--years` says otherwise.
 - Each crop is ranked on its own, so two may have the same best place. Ground is only reserved by recording a planting, and that goes for the strawberry schedule's places too.
-- A strawberry row is due in August of the year that it reaches the row life. Its replacement has the same size, running either way, and goes in the first August from then on with room. The oldest rows choose first.
+- A strawberry row is due in August of the year that it reaches the row life. Its replacement has the same size, running either way, and goes in the first August from then on with room on the 1st, or today once August has begun. The oldest rows choose first.
 - The schedule doesn't count on the ground of a row that's still standing, however old.

@@ -54,15 +54,25 @@ Until you record its harvest, an annual is taken to hold its ground to the New Y
 
 Proved, for every garden:
 - Renaming, redrawing or erasing a bed leaves every record as it was. Only `remove`, `cure` and `strike` change a record, and each changes just the one that it names.
+- No command saves a garden that has lost one of the records that it read, or has changed a record's ground, first day, note or what it's of.
 - A place's history has every record that shares any ground with it, apart from those that were struck out.
 - No two plantings share ground on any day.
-- Every square centimetre of a recommended place is free for the crop's whole stay, is clear of troubles that harm it, and has had the gardener's full rest from its family. Every whole bed that meets those conditions is ranked.
-- A bush or a strawberry row is given no end but one that the gardener records.
-- Every standing strawberry row is on the schedule. A new row is advised only on ground that meets the same conditions, no earlier than the year that it's due, and never on another new row's ground.
+- Every square centimetre of a recommended place is free for the crop's whole stay, is clear of troubles that harm it, and has had the gardener's full rest from its family.
+- Every bed that meets those conditions is ranked. Given a size, so is every bed that has such a patch anywhere in it, running either way.
+- A bush or a strawberry row is given no end but one that the gardener records, on a day that has come.
+- Every standing strawberry row is on the schedule once, oldest first, and is called replaced just when a standing row names it.
+- A new row is the old one's crop and size, lies in a bed, meets the conditions above, and is never on another new row's ground. It goes in an August that hasn't passed, no earlier than the year that it's due.
+- A new row gets the first such August with room that older rows have left, and is sent nowhere only if there's none. Room is judged on 1 August, or today once August has begun, up to the year 9999.
+
+Where the proofs stop:
+- They start from a crop, a place and dates that have already been worked out from the command line, and end before the answer is printed.
+- They take each crop's family and habit, and each trouble's families, as the garden has them.
+- The rule about saving ends at the garden that's turned into JSON, and doesn't cover crashes.
+- The schedule is proved never to be refused only if the beds are on the plot, and each row's crop and family are known. That the commands keep those true is only tested.
 
 Only tested:
-- The order of the ranking, the share of manured ground, and that the best patch is found whenever there's one. These are compared with a slow model that keeps a diary for every square.
-- When an unharvested annual is taken to end, which records count as standing rows, and that a new row gets the earliest August with room.
-- Reading the command line, printing the answers, and saving. That includes crashes, power cuts, a failing disk, several commands at once, and a garden of 12,000 records.
+- The order of the ranking, the share of manured ground, that a bed's patch or a new row's place is the best one, and when an unharvested annual is taken to end. These are compared with slow models that try every square, with summer and winter crops, bushes, strawberries, troubles and cures.
+- The built-in crops, rest periods and troubles, against a second list. That catches a slip, but doesn't show that they're good gardening.
+- Reading the command line, what each option does, printing the answers, and saving. That includes reading the file back, crashes, power cuts, a failing disk, several commands at once, and a garden of 12,000 records.
 
 Checked on every run: a file that's damaged, or was edited to hold overlapping plantings, is refused and left as it is.

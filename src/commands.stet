@@ -5,6 +5,7 @@ import ./crops { Crop }
 import ./garden { Garden }
 import ./name { Name }
 import ./place { Place }
+import ./record { Record }
 import ./report
 import ./rotation
 import ./stay { Stay }
@@ -16,6 +17,11 @@ pub fn run(command: Command, path: Path, today: Date) -> Text {
   claim before Garden.remove(_, number, _, _) { command is :remove(named, _) and named == number }
   claim before Garden.cure(_, number, _) { command is :cure(named, _) and named == number }
   claim before Garden.strike(_, number) { command is :strike(named) and named == number }
+
+  // That holds of what's saved too, however the command came by it.
+  claim before store.encode(now) {
+    command is :init(_) or (last store.decode returned was and obeys(command, was, now))
+  }
 
   match command {
     :init(size) => {
@@ -73,6 +79,23 @@ pub fn run(command: Command, path: Path, today: Date) -> Text {
       garden.row_life = years
       "A strawberry row is now kept for {years.with_noun("year", "years")}.\n"
     })
+  }
+}
+
+// Whether each record is as it was, or has changed just as the command says.
+spec fn obeys(command: Command, was: Garden, now: Garden) -> Bool {
+  now.records.size >= was.records.size and every i, record in was.records {
+    now.records[i] == record or asks_for(command, record, now.records[i])
+  }
+}
+
+spec fn asks_for(command: Command, was: Record, now: Record) -> Bool {
+  match command {
+    :strike(number) => was.number == number and now == Record { ..was, is_struck: true }
+    :remove(number, _) | :cure(number, _) => was.number == number
+      and now == Record { ..was, span: now.span }
+      and now.span.from == was.span.from
+    else => false
   }
 }
 

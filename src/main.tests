@@ -143,6 +143,23 @@ test "a harvest can't be moved past the next planting" with scenarios {
   })
 }
 
+test "an end that has passed is only corrected to a date that's typed" with scenarios {
+  with_garden(() => {
+    _ = run("plant potato west --on 2023-05-10 --until 2023-09-07")
+    _ = run("plant parsley middle --on 2026-05-10")
+    _ = run("trouble blight east --on 2024-02-28")
+    for command in ["remove 1", "remove 2", "cure 3"] {
+      expect refusal(command).starts_with("that has already ended, so give --on to correct")
+      expect run("{command} --on 2027-03-01").contains(" to 2027-03-01 (it was")
+      expect run(command).ends_with(" to 2027-03-01).\n")
+    }
+
+    _ = run("manure west --on 2020-10-01")
+    expect refusal("remove 4").starts_with("that isn't a planting")
+    expect refusal("cure 4").starts_with("that isn't a soil trouble")
+  })
+}
+
 test "a mistake that's struck out frees its ground, and stays in the file" with scenarios {
   with_garden(() => {
     _ = run("plant currant west")

@@ -20,7 +20,7 @@ pub fn run(command: Command, path: Path, today: Date) -> Text {
 
   // That holds of what's saved too, however the command came by it.
   claim before store.encode(now) {
-    command is :init(_) or (last store.decode returned was and obeys(command, was, now))
+    command is :init(_) or (last store.decode returned was and obeys(command, today, was, now))
   }
 
   match command {
@@ -83,18 +83,21 @@ pub fn run(command: Command, path: Path, today: Date) -> Text {
 }
 
 // Whether each record is as it was, or has changed just as the command says.
-spec fn obeys(command: Command, was: Garden, now: Garden) -> Bool {
+spec fn obeys(command: Command, today: Date, was: Garden, now: Garden) -> Bool {
   now.records.size >= was.records.size and every i, record in was.records {
-    now.records[i] == record or asks_for(command, record, now.records[i])
+    now.records[i] == record or asks_for(command, today, record, now.records[i])
   }
 }
 
-spec fn asks_for(command: Command, was: Record, now: Record) -> Bool {
+spec fn asks_for(command: Command, today: Date, was: Record, now: Record) -> Bool {
   match command {
     :strike(number) => was.number == number and now == Record { ..was, is_struck: true }
-    :remove(number, _) | :cure(number, _) => was.number == number
+    :remove(number, when) | :cure(number, when) => was.number == number
       and now == Record { ..was, span: now.span }
       and now.span.from == was.span.from
+      and now.span.until == (when.on else today)
+      // A record only gains days if the gardener types a date.
+      and (when.on is not none or every day: Date { was.span.has(day) or not now.span.has(day) })
     else => false
   }
 }

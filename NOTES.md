@@ -26,8 +26,8 @@
 - A rest that starts on 29 February ends on 1 March, unless that year has a leap day too.
 - Plantings can be recorded ahead. The advice keeps their ground free, and keeps relatives off it for a rest period before them.
 - A bush or a strawberry row can't be recorded as removed on a day that hasn't come.
-- A planting is removed whole, so record separately the bushes or rows that may be dug out separately. Removing it again corrects the date.
-- A cure sets the day that a trouble ends, even if that's still to come or is later than the end that it had.
+- A planting is removed whole, so record separately the bushes or rows that may be dug out separately.
+- `remove` and `cure` move a record's end to the day that `--on` gives, whether that's earlier or later, and a cure may be still to come. Without `--on` they refuse a record that ended before today, even if its end was only assumed.
 - A record that's struck out stays in the file and keeps its number, but isn't shown or counted.
 - A changed rest period applies to all of the history. A crop's family and habit can't change while it's on record.
 - Manure is fresh for a year from the day that it's spread. Ranking goes by the whole percent of a place that's under it, and a full tie goes by the bed's name.

@@ -15,7 +15,7 @@ import ./troubles { CommonTrouble, Trouble }
 pub fn run(command: Command, path: Path, today: Date) -> Text {
   // A record is only ended or struck out by the command for that, and only the one that it names.
   claim before Garden.remove(_, number, _, _) { command is :remove(named, _) and named == number }
-  claim before Garden.cure(_, number, _) { command is :cure(named, _) and named == number }
+  claim before Garden.cure(_, number, _, _) { command is :cure(named, _) and named == number }
   claim before Garden.strike(_, number) { command is :strike(named) and named == number }
 
   // That holds of what's saved too, however the command came by it.
@@ -45,7 +45,7 @@ pub fn run(command: Command, path: Path, today: Date) -> Text {
       store.change(path, garden => plant(edit garden, crop, place, options, today))
     :remove(number, when) => store.change(path, garden => {
       was = garden.record(number)
-      "Recorded {garden.remove(number, when.on else today, today)} (it was {was.span}).\n"
+      "Recorded {garden.remove(number, when.on, today)} (it was {was.span}).\n"
     })
     :manure(place, options) => store.change(path, garden => {
       area = garden.locate(place)
@@ -55,7 +55,7 @@ pub fn run(command: Command, path: Path, today: Date) -> Text {
       store.change(path, garden => note_trouble(edit garden, name, place, options, today))
     :cure(number, when) => store.change(path, garden => {
       was = garden.record(number)
-      "Recorded {garden.cure(number, when.on else today)} (it was {was.span}).\n"
+      "Recorded {garden.cure(number, when.on, today)} (it was {was.span}).\n"
     })
     :strike(number) => store.change(path, garden => "Struck out {garden.strike(number)}.\n")
     :history(place) => {

@@ -264,23 +264,38 @@ spec fn differ_only_at(was: [Record], now: [Record], number: Int) -> Bool {
   now.size == was.size and every i in 0..was.size { i == number - 1 or now[i] == was[i] }
 }
 
+// The day that the gardener names, or else today. Today is no guess for a record that has already
+// ended, as it would replace the true day and stretch the record over all the time since.
+fn end_day(record: Record, on: Date?, today: Date) -> Date {
+  if on is none and record.span.until is some(end) and end < today {
+    fail Refusal.already_ended(record)
+  }
+
+  on else today
+}
+
 // Records the day that a planting was harvested or dug out, or corrects that day.
-pub fn Garden.remove(edit self, number: Int, day: Date, today: Date) -> Record {
+pub fn Garden.remove(edit self, number: Int, on: Date?, today: Date) -> Record {
   claim differ_only_at(old @records, @records, number)
   claim if fails { @records == old @records }
   claim if succeeds {
     was = (old @records)[number - 1]
-    @records[number - 1] == Record { ..was, span: Span { from: was.span.from, until: day } }
+    @records[number - 1] == Record { ..was, span: Span { ..was.span, until: on else today } }
+  }
+
+  claim if succeeds and on is none and (old @records)[number - 1].span.until is some(end) {
+    today <= end
   }
 
   // A bush is never taken to be gone on the strength of a plan.
   claim if succeeds {
     (old @records)[number - 1].event is :planting(crop)
-      and (crop.habit is :annual | :winter or day <= today)
+      and (crop.habit is :annual | :winter or (on else today) <= today)
   }
 
   was = @record(number)
   :planting(crop) = was.event else fail Refusal.not_a_planting(was)
+  day = end_day(was, on, today)
   now = Record { ..was, span: Stay(crop, was.span.from, day, today).span }
   if @records.first_where(other => other.number != number and now.clashes_with(other))
       is some(other) {
@@ -291,18 +306,23 @@ pub fn Garden.remove(edit self, number: Int, day: Date, today: Date) -> Record {
   now
 }
 
-// Records the day that a trouble is over.
-pub fn Garden.cure(edit self, number: Int, day: Date) -> Record {
+// Records the day that a trouble is over, or corrects that day.
+pub fn Garden.cure(edit self, number: Int, on: Date?, today: Date) -> Record {
   claim differ_only_at(old @records, @records, number)
   claim if fails { @records == old @records }
   claim if succeeds {
     was = (old @records)[number - 1]
     was.event is :trouble(_)
-      and @records[number - 1] == Record { ..was, span: Span { from: was.span.from, until: day } }
+      and @records[number - 1] == Record { ..was, span: Span { ..was.span, until: on else today } }
+  }
+
+  claim if succeeds and on is none and (old @records)[number - 1].span.until is some(end) {
+    today <= end
   }
 
   was = @record(number)
   if was.event is not :trouble(_) { fail Refusal.not_a_trouble(was) }
+  day = end_day(was, on, today)
   if day <= was.span.from { fail Refusal.ends_too_soon(was.span.from) }
   now = Record { ..was, span: Span { from: was.span.from, until: day } }
   @records[number - 1] = now

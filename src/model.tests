@@ -231,7 +231,7 @@ fn apply(edit garden: Garden, step: Step) {
       _ = garden.plant(stay_of(garden, :strawberry, from, none), patch.rect(), none, replaces)
     :row_life(years) => garden.row_life = years
     :remove(number, day) => _ = garden.remove(number, day_of(day), day_of(today))
-    :cure(number, day) => _ = garden.cure(number, day_of(day))
+    :cure(number, day) => _ = garden.cure(number, day_of(day), day_of(today))
     :strike(number) => _ = garden.strike(number)
     :manure(patch, day) => _ = garden.spread_manure(patch.rect(), day_of(day))
     :trouble(ailment, patch, day) =>

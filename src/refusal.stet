@@ -17,6 +17,7 @@ pub type Refusal =
   | struck_out(number: Int)
   | not_a_planting(Record)
   | not_a_trouble(Record)
+  | already_ended(Record)
   | cannot_replace(Record)
   | occupied(Record)
   | ends_too_soon(from: Date)
@@ -40,6 +41,7 @@ pub Refusal is Shown {
       :struck_out(number) => "record #{number} was struck out"
       :not_a_planting(record) => "that isn't a planting: {record}"
       :not_a_trouble(record) => "that isn't a soil trouble: {record}"
+      :already_ended(record) => "that has already ended, so give --on to correct the date: {record}"
       :cannot_replace(record) =>
         "--replaces needs two standing strawberry rows, and the older would be {record}"
       :occupied(record) => "that ground is taken by {record}"

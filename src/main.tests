@@ -134,6 +134,15 @@ test "a bush holds its ground until it's recorded as removed" with scenarios {
   })
 }
 
+test "a new kind of bush is never taken for an annual" with scenarios {
+  with_garden(() => {
+    expect refusal("crop blackberry rose").starts_with("a new crop needs --habit")
+    _ = run("crop blackberry rose --habit perennial")
+    _ = run("plant blackberry west --on 2020-05-01")
+    expect run("check pea west").contains("taken by #1 blackberry at 0,0,2x4, from 2020-05-01")
+  })
+}
+
 test "a harvest can't be moved past the next planting" with scenarios {
   with_garden(() => {
     _ = run("plant radish west --on 2026-04-20 --until 2026-05-25")

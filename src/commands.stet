@@ -23,6 +23,12 @@ pub fn run(command: Command, path: Path, today: Date) -> Text {
     command is :init(_) or (last store.decode returned was and obeys(command, today, was, now))
   }
 
+  // How long a crop stays is what the gardener typed or the garden already knew, and never a guess.
+  claim before Garden.define_crop(garden, crop) {
+    (command is :crop(_, _, options) and options.habit == crop.habit)
+      or any known in garden.crops { known.name == crop.name and known.habit == crop.habit }
+  }
+
   match command {
     :init(size) => {
       store.create(path, Garden(size))

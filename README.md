@@ -43,7 +43,8 @@ The gate bed has moved, but half of it is still on the old potato ground:
 | record that a trouble is over | `garden cure 5` |
 | strike out a mistake | `garden strike 4` |
 | list the crops and rest periods | `garden crops` |
-| add a crop | `garden crop kale brassica --manure likes` |
+| add a crop | `garden crop kale brassica --habit annual --manure likes` |
+| add a kind of bush | `garden crop blackberry rose --habit perennial` |
 | rename a bed | `garden bed rename gate bathhouse` |
 
 `garden --help` lists every command. The exit code is 1 if a command is refused, 2 if it's mistyped, and 3 if the file, the time zone or the output fails.

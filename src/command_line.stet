@@ -46,7 +46,7 @@ pub type BedCommand =
   | erase(name: Name)                   // erase a bed, and keep the history of its ground
 
 pub data CropOptions {
-  habit: Habit?,      // how long it stays (a new crop is annual)
+  habit: Habit?,      // how long it stays, which a new crop needs
   manure: Appetite?,  // what it makes of fresh manure (a new crop ignores it)
 }
 

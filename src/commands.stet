@@ -6,6 +6,7 @@ import ./garden { Garden }
 import ./name { Name }
 import ./place { Place }
 import ./record { Record }
+import ./refusal { Refusal }
 import ./report
 import ./rotation
 import ./stay { Stay }
@@ -140,7 +141,7 @@ fn define_crop(edit garden: Garden, name: Name, family: Name, options: CropOptio
   crop = Crop {
     name,
     family,
-    habit: options.habit else known?.habit else :annual,
+    habit: options.habit else known?.habit else fail Refusal.no_habit,
     manure: options.manure else known?.manure else :ignores,
   }
 

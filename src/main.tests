@@ -61,9 +61,10 @@ test "the gardener sets rest periods, and adds families and crops" with scenario
   with_garden(() => {
     expect run("rest nightshade 5") == "Ground now rests 5 years from the nightshade family.\n"
     expect refusal("rest nightshades 5").starts_with("there's no family called 'nightshades'")
-    expect refusal("crop rhubarb buckwheat").starts_with("there's no family called 'buckwheat'")
+    expect refusal("crop rhubarb buckwheat --habit perennial")
+      .starts_with("there's no family called 'buckwheat'")
     _ = run("rest --new buckwheat 1")
-    expect run("crop kale brassica")
+    expect run("crop kale brassica --habit annual")
       == "Saved kale: brassica family, annual, ignores fresh manure.\n"
     expect run("crop rye grass --habit annual --manure likes")
       == "Saved rye: grass family, annual, likes fresh manure.\n"

@@ -11,6 +11,7 @@ pub type Refusal =
   | bed_name_taken(Name)
   | no_family(Name)
   | no_crop(Name)
+  | no_habit
   | crop_on_record(Record)
   | record_left_outside(Record)
   | no_record(number: Int)
@@ -34,6 +35,7 @@ pub Refusal is Shown {
         "there's no family called '{name}' (see `garden crops`, or add it with `garden rest --new`)"
       :no_crop(name) =>
         "there's no crop called '{name}' (see `garden crops`, or add it with `garden crop`)"
+      :no_habit => "a new crop needs --habit: annual, winter, strawberry, or perennial for a bush"
       :crop_on_record(record) =>
         "the crop's family and habit can't change while it's on record: {record}"
       :record_left_outside(record) => "a record would be outside the plot: {record}"

@@ -362,6 +362,19 @@ test "each crop gets its own ranking, with the reasons" with scenarios {
   })
 }
 
+test "a bed that's ruled out isn't promised sooner than all of it is ready" with scenarios {
+  with_garden(() => {
+    _ = run("plant raspberry 0,0,1x4 --on 2010-05-01 --until 2026-10-01")
+    _ = run("plant currant 3,0,1x4 --on 2012-09-20")
+    _ = run("plant strawberry 1,0,2x4 --on 2019-08-01 --until 2023-09-01")
+    expect run("advise strawberry --on 2027-08-01").ends_with(lines([
+      "Ruled out:",
+      "  middle  taken by #2 currant at 3,0,1x4, from 2012-09-20, and 1 more",
+      "  west    resting until 2030-10-01 after #1 raspberry at 0,0,1x4, 2010-05-01 to 2026-10-01, and 1 more",
+    ]))
+  })
+}
+
 test "advice says so when there's nowhere to go" with scenarios {
   with_garden(() => {
     _ = run("plant raspberry 0,0,6x0.5 --on 2020-05-10")

@@ -32,6 +32,7 @@
 - A changed rest period applies to all of the history. A crop's family and habit can't change while it's on record.
 - Manure is fresh for a year from the day that it's spread. Ranking goes by the whole percent of a place that's under it, and a full tie goes by the bed's name.
 - Blight, clubroot, potato-nematode, white-rot and wilt have usual families and durations. Any other trouble harms every family until it's cured, unless `--harms` or `--years` says otherwise.
+- For a bed that's ruled out, the advice names the obstacle that lasts longest, or the oldest of equals. With `--size`, some patch may be ready before that one goes.
 - Each crop is ranked on its own, so two may have the same best place. Ground is only reserved by recording a planting, and that goes for the strawberry schedule's places too.
 - A strawberry row is due in August of the year that it reaches the row life. Its replacement has the same size, running either way, and goes in the first August from then on with room on the 1st, or today once August has begun. The oldest rows choose first.
 - The schedule doesn't count on the ground of a row that's still standing, however old.

@@ -28,7 +28,7 @@ The gate bed has moved, but half of it is still on the old potato ground:
     Places for potato, 2027-05-10 to 2028-01-01:
       1.  well  3,0,2x4  100% freshly manured  no nightshade on record
     Ruled out:
-      fence  taken by #2 strawberry at 0,6,1x4, from 2023-08-15, and 1 more
+      fence  taken by #3 currant at 5,9,1x1, from 2012-09-20, and 1 more
       gate   resting until 2029-01-01 after #1 potato at 0,0,2x4, 2024-05-10 to 2025-01-01
 
 | To | Run |

@@ -395,7 +395,7 @@ test "advice finds a patch in a bed that's partly ruled out" with scenarios {
       "  1.  west  0,1.5,2x2.5  0% freshly manured  no nightshade on record",
       "Ruled out:",
       "  east    too small for 2.5x2",
-      "  middle  troubled by #2 blight (harms nightshade) at 2,0,2x4, 2026-08-10 to 2029-08-10, and 1 more",
+      "  middle  resting until 2030-01-01 after #1 potato at 0,0,4x1.5, 2026-05-10 to 2027-01-01, and 1 more",
     ])
   })
 }

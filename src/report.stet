@@ -94,7 +94,7 @@ fn spot_row(position: Int, spot: Spot, stay: Stay) -> List<Text> {
   ["{position}.", "{spot.bed}", "{spot.area}", "{spot.percent_manured}% freshly manured", rested]
 }
 
-// Names the latest obstacle in a bed that wasn't ranked.
+// Names the most lasting obstacle in a bed that wasn't ranked.
 fn why_not(garden: Garden, stay: Stay, bed: Rect, shape: Shape?) -> Text {
   if shape is some(wanted)
       and not [wanted, wanted.turned()].any(way => bed.shape().has_room_for(way.whole())) {
@@ -102,8 +102,9 @@ fn why_not(garden: Garden, stay: Stay, bed: Rect, shape: Shape?) -> Text {
   }
 
   obstacles = rotation.obstacles(garden, stay, bed)
-  latest = obstacles.last() else panic("a bed with room and no obstacle is ranked")
-  explain(latest) + if obstacles.size > 1 { ", and {obstacles.size - 1} more" } else { "" }
+  worst = rotation.most_lasting(obstacles, stay.crop.family, garden.rest(stay.crop.family))
+    else panic("a bed with room and no obstacle is ranked")
+  explain(worst) + if obstacles.size > 1 { ", and {obstacles.size - 1} more" } else { "" }
 }
 
 pub fn advice(garden: Garden, stay: Stay, shape: Shape?) -> Text {

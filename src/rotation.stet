@@ -3,6 +3,7 @@ import time { Date }
 import ./calendar { Span, Years, have_passed }
 import ./garden { Garden }
 import ./ground { Rect }
+import ./name { Name }
 import ./record { Record }
 import ./stay { Stay }
 
@@ -89,6 +90,16 @@ pub fn obstacles(garden: Garden, stay: Stay, area: Rect) -> List<Obstacle> {
   rest = garden.rest(stay.crop.family)
   garden.history(area)
     .filter_map(record => objection(record, stay, rest).map(reason => Obstacle { record, reason }))
+}
+
+// The obstacle that's the last to go, counting the rest that a relative needs after it.
+pub fn most_lasting(obstacles: [Obstacle], family: Name, rest: Years) -> Obstacle? {
+  obstacles.max_by(obstacle => {
+    record = obstacle.record
+    is_relative = record.event is :planting(crop) and crop.family == family
+    gone = if is_relative { end_of_rest(record.span, rest) } else { record.span.until }
+    if gone is some(day) { day.day_number() } else { Int.max_value() }
+  })
 }
 
 // What the gardener relies on, for each square centimetre of a place that suits a crop.

@@ -418,6 +418,17 @@ test "the schedule follows the gardener's row life" with scenarios {
   })
 }
 
+test "a row that outlasts the calendar isn't blamed on the beds" with scenarios {
+  with_garden(() => {
+    _ = run("plant strawberry west --on 2023-08-15")
+    _ = run("row-life 7976")
+    expect run("strawberries").contains("plant its replacement on 9999-08-01")
+    _ = run("row-life 7977")
+    expect run("strawberries")
+      .ends_with("due in 10000:\n  the calendar ends before it can be replaced\n")
+  })
+}
+
 test "a row whose replacement is recorded doesn't get a second one" with scenarios {
   with_garden(() => {
     _ = run("plant strawberry west --on 2023-08-15")

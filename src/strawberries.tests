@@ -1,3 +1,4 @@
+import ./garden { RowLife }
 import ./name { Name }
 import ./samples { date, empty_garden, grow, rect }
 
@@ -59,4 +60,17 @@ test "a row is never replaced on its own ground" {
   var garden = garden_with_spare_bed()
   grow(edit garden, "strawberry", "0,0,2x4", "2020-08-20")
   expect plans(garden, "2027-03-01") == "#1 nowhere"
+}
+
+test "a row that's sent nowhere gets a place once a bed is drawn for it" (
+  planted: Date,
+  today: Date,
+  row_life: RowLife,
+) {
+  var garden = empty_garden()
+  garden.row_life = row_life
+  grow(edit garden, "strawberry", "10,0,1x4", "{planted}")
+  needs_a_bed = schedule(garden, today)[0].plan is :nowhere
+  garden.draw_bed(Name("spare"), rect("0,0,1x4"))
+  expect needs_a_bed == (schedule(garden, today)[0].plan is :advised(_))
 }

@@ -138,6 +138,7 @@ fn renewal_lines(renewal: Renewal, today: Date) -> Text {
       "plant its replacement on {new.stay.span.from} in '{new.spot.bed}', at {new.spot.area}"
     :recorded(new) => "remove it once its replacement is in: {new}"
     :nowhere => "no bed will have a free, rested patch of {row.area.shape()}: draw another bed"
+    :past_calendar => "the calendar ends before it can be replaced"
   }
 
   "{row.title()} at {row.area}, planted {row.span.from}, {due} {renewal.due_year}:\n  {plan}\n"

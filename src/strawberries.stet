@@ -14,7 +14,7 @@ const last_year = 9999
 
 pub data NewRow { stay: Stay, spot: Spot }
 
-pub type Plan = advised(NewRow) | recorded(Record) | nowhere
+pub type Plan = advised(NewRow) | recorded(Record) | nowhere | past_calendar
 
 pub data Renewal { row: Record, due_year: Int, plan: Plan }
 
@@ -93,6 +93,11 @@ fn new_row_in(garden: Garden, crop: Crop, shape: Shape, year: Int, today: Date) 
   NewRow { stay, spot: try ranking.rank(garden, stay, shape).first() }
 }
 
+// The year of the first August that's neither past nor before the row is due.
+fn first_year(due_year: Int, today: Date) -> Int {
+  max(due_year, if today.month > planting_month { today.year + 1 } else { today.year })
+}
+
 // The best place in the first August that has one, from the year that the old row is due.
 fn first_new_row(garden: Garden, crop: Crop, shape: Shape, due_year: Int, today: Date) -> NewRow? {
   require crop.habit is :strawberry
@@ -108,8 +113,7 @@ fn first_new_row(garden: Garden, crop: Crop, shape: Shape, due_year: Int, today:
     is_full(garden, crop.family, shape, due_year, last_year, today)
   }
 
-  var too_soon =
-    max(due_year, if today.month > planting_month { today.year + 1 } else { today.year })
+  var too_soon = first_year(due_year, today)
   if new_row_in(garden, crop, shape, too_soon, today) is some(on_time) { return on_time }
 
   // A row has no end, so ground that suits it in one year suits it in every later one.
@@ -222,6 +226,8 @@ pub fn schedule(garden: Garden, today: Date) -> List<Renewal> {
     due_year = row.span.from.year + garden.row_life
     if replacement_of(garden, row) is some(replacement) {
       renewals.push(Renewal { row, due_year, plan: :recorded(replacement) })
+    } else if first_year(due_year, today) > last_year {
+      renewals.push(Renewal { row, due_year, plan: :past_calendar })
     } else if first_new_row(planned, crop, row.area.shape(), due_year, today) is some(new) {
       _ = planned.plant(new.stay, new.spot.area)
       renewals.push(Renewal { row, due_year, plan: :advised(new) })

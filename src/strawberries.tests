@@ -15,6 +15,7 @@ fn plans(garden: Garden, today: Str) -> Text {
       :advised(new) => "#{renewal.row.number} {new.stay.span.from} {new.spot.area}"
       :recorded(new) => "#{renewal.row.number} by #{new.number}"
       :nowhere => "#{renewal.row.number} nowhere"
+      :past_calendar => "#{renewal.row.number} past the calendar"
     })
     .join("; ")
 }
@@ -25,7 +26,7 @@ test "a row is replaced in the August that it's due, or the next that hasn't pas
   expect plans(garden, "2025-12-01") == "#1 2027-08-01 0,0,1x4"
   expect plans(garden, "2027-08-31") == "#1 2027-08-31 0,0,1x4"
   expect plans(garden, "2027-09-01") == "#1 2028-08-01 0,0,1x4"
-  expect plans(garden, "9999-09-01") == "#1 nowhere"
+  expect plans(garden, "9999-09-01") == "#1 past the calendar"
 }
 
 test "the oldest rows choose first, and never the same ground" {

@@ -41,3 +41,11 @@ if [ -w /dev/full ]; then
   grep -qF 'the command was carried out' err
   garden history well | grep -qF ' manure '
 fi
+
+# A closed pipe ends it quietly, and the record is kept then too. `yes` runs until the pipe closes.
+{
+  yes 2> /dev/null || true
+  garden trouble wilt well 2> err || echo $? > code
+} | true
+[ "$(cat code err)" = 141 ]
+garden history well | grep -qF ' wilt '

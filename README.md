@@ -47,7 +47,7 @@ The gate bed has moved, but half of it is still on the old potato ground:
 | add a kind of bush | `garden crop blackberry rose --habit perennial` |
 | rename a bed | `garden bed rename gate bathhouse` |
 
-`garden --help` lists every command. The exit code is 1 if a command is refused, 2 if it's mistyped, and 3 if the file, the time zone or the output fails.
+`garden --help` lists every command. The exit code is 1 if a command is refused, 2 if it's mistyped, and 3 if the file, the time zone or the output fails. A closed pipe, as with `| head`, ends it quietly with 141.
 
 Until you record its harvest, an annual is taken to hold its ground to the New Year after its season. Bushes and strawberries hold theirs until you remove them. Places that have rested are ranked by fresh manure, which some crops like and others dislike, and then by the longest rest. The built-in rest periods are only rules of thumb, so set your own.
 
@@ -55,12 +55,13 @@ Until you record its harvest, an annual is taken to hold its ground to the New Y
 
 Proved, for every garden:
 - Renaming, redrawing or erasing a bed leaves every record as it was. Only `remove`, `cure` and `strike` change a record, and each changes just the one that it names.
+- `remove` and `cure` change only a record's end, and move it later only to a date that was typed.
 - No command saves a garden that has lost one of the records that it read, or has changed a record's ground, first day, note or what it's of.
 - A place's history has every record that shares any ground with it, apart from those that were struck out.
 - No two plantings share ground on any day.
-- Every square centimetre of a recommended place is free for the crop's whole stay, is clear of troubles that harm it, and has had the gardener's full rest from its family.
+- Every square centimetre of a recommended place is free for the crop's whole stay, is clear of troubles that harm it, and has had the gardener's full rest from its family. It also has time for that rest before any relative that's recorded for later.
 - Every bed that meets those conditions is ranked. Given a size, so is every bed that has such a patch anywhere in it, running either way.
-- A bush or a strawberry row is given no end but one that the gardener records, on a day that has come.
+- A bush or a strawberry row is given no end but one that the gardener records, on a day that has come. Adding or changing a crop never guesses whether it's a bush.
 - Every standing strawberry row is on the schedule once, oldest first, and is called replaced just when a standing row names it.
 - A new row is the old one's crop and size, lies in a bed, meets the conditions above, and is never on another new row's ground. It goes in an August that hasn't passed, no earlier than the year that it's due.
 - A new row gets the first such August with room that older rows have left, and is sent nowhere only if there's none. Room is judged on 1 August, or today once August has begun, up to the year 9999.
@@ -74,6 +75,6 @@ Where the proofs stop:
 Only tested:
 - The order of the ranking, the share of manured ground, that a bed's patch or a new row's place is the best one, and when an unharvested annual is taken to end. These are compared with slow models that try every square, with summer and winter crops, bushes, strawberries, troubles and cures.
 - The built-in crops, rest periods and troubles, against a second list. That catches a slip, but doesn't show that they're good gardening.
-- Reading the command line, what each option does, printing the answers, and saving. That includes reading the file back, crashes, power cuts, a failing disk, several commands at once, and a garden of 12,000 records.
+- Reading the command line, what each option does, which obstacle is named for a bed, printing the answers, and saving. That includes reading the file back, crashes, power cuts, a failing disk, several commands at once, and a garden of 12,000 records.
 
-Checked on every run: a file that's damaged, or was edited to hold overlapping plantings, is refused and left as it is.
+Checked on every run: a file that can't be read as a garden, or was edited to hold overlapping plantings, is refused and left as it is. An edit that leaves a valid garden isn't noticed, even if it deletes the last records, or all of them.

@@ -418,6 +418,101 @@ test "the schedule follows the gardener's row life" with scenarios {
   })
 }
 
+// Runs the commands on a plot with no beds, and expects the schedule to be these lines.
+fn expect_schedule(commands: [Str], expected: [Str]) {
+  scenarios.run(main, autostart: false, () => {
+    _ = run("init 20x30")
+    for command in commands { _ = run(command) }
+    saved = read_file("garden.json")
+    expect run("strawberries") == lines(expected)
+    expect read_file("garden.json") == saved
+  })
+}
+
+test "strawberries follow garlic on the day that it's lifted" with scenarios {
+  expect_schedule(
+    [
+      "bed draw next 2,0,1x4",
+      "plant strawberry 0,0,1x4 --on 2090-08-15",
+      "plant garlic next --on 2093-10-05 --until 2094-08-02",
+    ],
+    [
+      "#1 strawberry at 0,0,1x4, planted 2090-08-15, due in 2094:",
+      "  plant its replacement on 2094-08-02 in 'next', at 2,0,1x4",
+    ],
+  )
+}
+
+test "31 August is in time for a row, and 1 September isn't" with scenarios {
+  expect_schedule(
+    [
+      "bed draw gate 3,0,1x4",
+      "bed draw well 5,0,1x4",
+      "plant strawberry 0,0,1x4 --on 2090-08-15",
+      "plant strawberry 1,0,1x4 --on 2090-08-16",
+      "plant onion gate --on 2094-05-01 --until 2094-09-01",
+      "plant onion well --on 2094-05-01 --until 2094-08-31",
+    ],
+    [
+      "#1 strawberry at 0,0,1x4, planted 2090-08-15, due in 2094:",
+      "  plant its replacement on 2094-08-31 in 'well', at 5,0,1x4",
+      "#2 strawberry at 1,0,1x4, planted 2090-08-16, due in 2094:",
+      "  plant its replacement on 2095-08-01 in 'gate', at 3,0,1x4",
+    ],
+  )
+}
+
+test "a row waits for the last of a rest and a trouble, years after it's due" with scenarios {
+  expect_schedule(
+    [
+      "bed draw next 2,0,1x4",
+      "rest rose 72",
+      "plant strawberry 0,0,1x4 --on 2090-08-15",
+      "plant raspberry 2,0,1x2 --on 2015-04-20 --until 2024-08-15",
+      "trouble wilt 2,3,1x1 --on 2091-08-09",
+    ],
+    [
+      "#1 strawberry at 0,0,1x4, planted 2090-08-15, due in 2094:",
+      "  plant its replacement on 2096-08-15 in 'next', at 2,0,1x4",
+    ],
+  )
+}
+
+test "an earlier day beats a better place for a row" with scenarios {
+  expect_schedule(
+    [
+      "bed draw gate 3,0,1x4",
+      "bed draw well 5,0,1x4",
+      "plant strawberry 0,0,1x4 --on 2090-08-15",
+      "plant raspberry well --on 2015-04-20 --until 2024-08-15",
+      "trouble wilt well --on 2089-08-05",
+      "plant onion gate --on 2094-05-01 --until 2094-08-06",
+    ],
+    [
+      "#1 strawberry at 0,0,1x4, planted 2090-08-15, due in 2094:",
+      "  plant its replacement on 2094-08-05 in 'well', at 5,0,1x4",
+    ],
+  )
+}
+
+test "manure is judged on the day that the row goes in" with scenarios {
+  expect_schedule(
+    [
+      "bed draw gate 3,0,1x4",
+      "bed draw well 5,0,1x4",
+      "crop strawberry rose --manure likes",
+      "plant strawberry 0,0,1x4 --on 2090-08-15",
+      "plant onion 3,0,3x4 --on 2094-05-01 --until 2094-08-10",
+      "manure gate --on 2093-08-05",
+      "manure well --on 2094-08-10",
+    ],
+    [
+      "#1 strawberry at 0,0,1x4, planted 2090-08-15, due in 2094:",
+      "  plant its replacement on 2094-08-10 in 'well', at 5,0,1x4",
+    ],
+  )
+}
+
 test "a row that outlasts the calendar isn't blamed on the beds" with scenarios {
   with_garden(() => {
     _ = run("plant strawberry west --on 2023-08-15")

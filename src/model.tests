@@ -1,5 +1,5 @@
 // Compares the program with a slow model that keeps a diary for every square of a tiny plot, and
-// counts time in ticks, four to a year. The model shares no geometry, dates or rules with the
+// counts time in ticks, eight to a year. The model shares no geometry, dates or rules with the
 // program.
 import time { Date }
 import ./calendar { Span }
@@ -14,19 +14,20 @@ import ./troubles { Trouble }
 const side = 5
 const for_ever = 1000
 
-// A year's ticks are on the first of these months, where the rules about seasons turn.
-const months = [1, 5, 8, 10]
-const year = 4
+// The month and day of a year's ticks: where the rules about seasons turn, and through August.
+const days = [(1, 1), (5, 1), (8, 1), (8, 2), (8, 17), (8, 31), (9, 1), (10, 1)]
+const year = 8
 const august = 2
-const october = 3
+const september = 6
+const october = 7
 
 // The day on which everything is recorded. The last few ticks are still to come.
-const today = 24
+const today = 48
 
 type Corner = Int where 0 <= it <= 2
 type Reach = Int where 1 <= it <= 3
-type Tick = Int where 0 <= it <= 27
-type Ticks = Int where 0 <= it <= 6
+type Tick = Int where 0 <= it <= 55
+type Ticks = Int where 0 <= it <= 14
 type Few = Int where 0 <= it <= 3
 type Bed = one | two
 
@@ -103,7 +104,8 @@ fn Patch.rect(self) -> Rect {
 }
 
 fn day_of(tick: Int) -> Date {
-  Date.of(2010 + tick / year, months[tick % year], 1) else panic("a tick is within the calendar")
+  (month, day) = days[tick % year]
+  Date.of(2010 + tick / year, month, day) else panic("a tick is within the calendar")
 }
 
 // When the plant leaves its ground, or none if it can't stay for that long.
@@ -336,7 +338,7 @@ test "the garden agrees with a diary of every square" (
   steps: List<Step>,
   size: (Reach, Reach),
   from: Tick,
-  lasts: Reach,
+  lasts: Ticks,
 ) {
   (garden, model) = after_steps(steps)
   expect_same_diaries(garden, model)
@@ -362,13 +364,13 @@ test "the garden agrees with a diary of every square" (
   }
 }
 
-// The first August with room for a row, from the year that starts at `due`. Everything that ends
-// has ended and rested within twenty years.
+// The first August day with room for a row, from the year that starts at `due`. Everything that
+// ends has ended and rested within twenty years.
 fn Model.first_august(self, size: (Reach, Reach), due: Int, now: Int) -> Wish? {
   first = max(due, now)
   for from in first..first + 20 * year {
     wish = Wish { plant: :strawberry, from, until: for_ever }
-    if from % year == august and not @ranking(size, wish).is_empty() { return wish }
+    if august <= from % year < september and not @ranking(size, wish).is_empty() { return wish }
   }
 
   none

@@ -10,7 +10,8 @@ import ./rotation { suits }
 import ./stay { Stay }
 
 const planting_month = 8
-const last_year = 9999
+const planting_days = 31
+const last_slot = slot_of(9999, planting_days)
 
 pub data NewRow { stay: Stay, spot: Spot }
 
@@ -39,97 +40,106 @@ spec fn is_same_crop(row: Record, crop: Crop) -> Bool {
     and was.habit == crop.habit
 }
 
-// Whether a row of this family could be advised for that stay, if there were room. It goes in on
-// 1 August, or today if August has begun.
-spec fn is_in_season(stay: Stay, family: Name, today: Date) -> Bool {
+// Whether a row of this family could be advised for that stay, if there were room.
+spec fn is_in_season(stay: Stay, family: Name, due_year: Int, today: Date) -> Bool {
   day = stay.span.from
   stay.crop.family == family
     and stay.span.until is none
     and day.month == 8
+    and day.year >= due_year
     and day >= today
-    and (day.day == 1 or day == today)
 }
 
 spec fn is_in_a_bed(garden: Garden, patch: Rect, shape: Shape) -> Bool {
   any _, bed in garden.beds { is_patch_of(patch, bed, shape) }
 }
 
-// Whether no bed has a suitable patch in any of the Augusts from the first year to the last.
+// Whether no bed has a suitable patch on any day in season, up to and including the last slot.
 spec fn is_full(
   garden: Garden,
   family: Name,
   shape: Shape,
-  first: Int,
+  due_year: Int,
   last: Int,
   today: Date,
 ) -> Bool {
   every stay: Stay, patch: Rect {
-    if is_in_season(stay, family, today)
-        and first <= stay.span.from.year <= last
+    if is_in_season(stay, family, due_year, today)
+        and slot_of(stay.span.from.year, stay.span.from.day) <= last
         and is_in_a_bed(garden, patch, shape) {
       not suits(garden, stay, patch)
     }
   }
 }
 
-// The best place for a new row in that year, if there's one.
-fn new_row_in(garden: Garden, crop: Crop, shape: Shape, year: Int, today: Date) -> NewRow? {
+// Slots number the days of all the Augusts, so that 31 August is followed by the next 1 August.
+fn slot_of(year: Int, august_day: Int) -> Int { year * planting_days + august_day - 1 }
+
+// The first slot that's neither past nor before the row is due.
+fn first_slot(due_year: Int, today: Date) -> Int {
+  next = if today.month < planting_month {
+    slot_of(today.year, 1)
+  } else if today.month == planting_month {
+    slot_of(today.year, today.day)
+  } else {
+    slot_of(today.year + 1, 1)
+  }
+
+  max(slot_of(due_year, 1), next)
+}
+
+// The best place for a new row on the slot's day, if there's one.
+fn new_row_in(garden: Garden, crop: Crop, shape: Shape, slot: Int, today: Date) -> NewRow? {
   require crop.habit is :strawberry
-  require year > today.year or (year == today.year and today.month <= planting_month)
+  require slot >= first_slot(0, today)
   claim if garden.rests.has(crop.family) { succeeds }
   claim if succeeds and result is some(new) {
-    is_sound(garden, new, shape, year, today)
+    is_sound(garden, new, shape, 0, today)
       and new.stay.crop == crop
-      and new.stay.span.from.year == year
-      and is_in_season(new.stay, crop.family, today)
+      and slot_of(new.stay.span.from.year, new.stay.span.from.day) == slot
   }
 
-  claim if succeeds and result is none and year <= last_year {
-    is_full(garden, crop.family, shape, 0, year, today)
+  claim if succeeds and result is none and slot <= last_slot {
+    is_full(garden, crop.family, shape, 0, slot, today)
   }
 
-  season_start = try Date.of(year, planting_month, 1)
-  stay = Stay(crop, if season_start < today { today } else { season_start }, none, today)
+  day = try Date.of(slot / planting_days, planting_month, slot % planting_days + 1)
+  stay = Stay(crop, day, none, today)
   NewRow { stay, spot: try ranking.rank(garden, stay, shape).first() }
 }
 
-// The year of the first August that's neither past nor before the row is due.
-fn first_year(due_year: Int, today: Date) -> Int {
-  max(due_year, if today.month > planting_month { today.year + 1 } else { today.year })
-}
-
-// The best place in the first August that has one, from the year that the old row is due.
+// The best place on the first August day that has one, from the year that the old row is due.
 fn first_new_row(garden: Garden, crop: Crop, shape: Shape, due_year: Int, today: Date) -> NewRow? {
   require crop.habit is :strawberry
   claim if garden.rests.has(crop.family) { succeeds }
   claim if succeeds and result is some(new) {
+    day = new.stay.span.from
     is_sound(garden, new, shape, due_year, today)
       and new.stay.crop == crop
-      and is_in_season(new.stay, crop.family, today)
-      and is_full(garden, crop.family, shape, due_year, new.stay.span.from.year - 1, today)
+      and is_full(garden, crop.family, shape, due_year, slot_of(day.year, day.day) - 1, today)
   }
 
   claim if succeeds and result is none {
-    is_full(garden, crop.family, shape, due_year, last_year, today)
+    is_full(garden, crop.family, shape, due_year, last_slot, today)
   }
 
-  var too_soon = first_year(due_year, today)
+  var too_soon = first_slot(due_year, today)
   if new_row_in(garden, crop, shape, too_soon, today) is some(on_time) { return on_time }
 
-  // A row has no end, so ground that suits it in one year suits it in every later one.
-  var soon_enough = last_year
+  // A row has no end, so ground that suits it on one day suits it on every later one.
+  var soon_enough = last_slot
   if too_soon >= soon_enough { return none }
   var found = try new_row_in(garden, crop, shape, soon_enough, today)
   while soon_enough - too_soon > 1 {
-    invariant found.stay.span.from.year == soon_enough
+    invariant slot_of(found.stay.span.from.year, found.stay.span.from.day) == soon_enough
     invariant is_full(garden, crop.family, shape, 0, too_soon, today)
 
-    year = (too_soon + soon_enough) / 2
-    if new_row_in(garden, crop, shape, year, today) is some(sooner) {
+    slot = (too_soon + soon_enough) / 2
+    if new_row_in(garden, crop, shape, slot, today) is some(sooner) {
       found = sooner
-      soon_enough = year
+      soon_enough = slot
     } else {
-      too_soon = year
+      too_soon = slot
     }
   }
 
@@ -226,7 +236,7 @@ pub fn schedule(garden: Garden, today: Date) -> List<Renewal> {
     due_year = row.span.from.year + garden.row_life
     if replacement_of(garden, row) is some(replacement) {
       renewals.push(Renewal { row, due_year, plan: :recorded(replacement) })
-    } else if first_year(due_year, today) > last_year {
+    } else if first_slot(due_year, today) > last_slot {
       renewals.push(Renewal { row, due_year, plan: :past_calendar })
     } else if first_new_row(planned, crop, row.area.shape(), due_year, today) is some(new) {
       _ = planned.plant(new.stay, new.spot.area)
@@ -267,8 +277,7 @@ spec fn is_promised(renewals: [Renewal], patch: Rect) -> Bool {
 spec fn misses_no_room(garden: Garden, earlier: [Renewal], renewal: Renewal, today: Date) -> Bool {
   renewal.plan is :recorded(_) or every stay: Stay, patch: Rect {
     if renewal.row.event is :planting(crop)
-        and is_in_season(stay, crop.family, today)
-        and stay.span.from.year >= renewal.due_year
+        and is_in_season(stay, crop.family, renewal.due_year, today)
         and is_in_a_bed(garden, patch, renewal.row.area.shape())
         and suits(garden, stay, patch)
         and not is_promised(earlier, patch) {

@@ -1,6 +1,7 @@
 import ./garden { RowLife }
 import ./name { Name }
 import ./samples { date, empty_garden, grow, rect }
+import ./troubles { Trouble }
 
 // Has room for two new rows of 1x4.
 fn garden_with_spare_bed() -> Garden {
@@ -45,7 +46,45 @@ test "a new row waits until some ground is free and has rested" {
   grow(edit garden, "strawberry", "11,0,1x4", "2023-08-21")
   grow(edit garden, "raspberry", "0,0,1x4", "2010-05-05", "2026-08-02")
   grow(edit garden, "potato", "1,0,1x4", "2027-05-10")
-  expect plans(garden, "2027-06-01") == "#1 2028-08-01 1,0,1x4; #2 2031-08-01 0,0,1x4"
+  expect plans(garden, "2027-06-01") == "#1 2028-08-01 1,0,1x4; #2 2030-08-02 0,0,1x4"
+}
+
+type Holdup = planting | rest | trouble
+
+// Keeps strawberries off the spare bed until that day.
+fn hold_up(edit garden: Garden, holdup: Holdup, ready: Date) {
+  area = rect("0,0,2x4")
+  earlier = Date { ..ready, year: ready.year - 4 }
+  match holdup {
+    :planting => grow(edit garden, "garlic", "{area}", "2026-10-05", "{ready}")
+    :rest => grow(edit garden, "raspberry", "{area}", "2010-05-05", "{earlier}")
+    :trouble =>
+      _ = garden.note_trouble(Trouble { name: Name("wet"), families: [] }, area, earlier, 4)
+  }
+}
+
+test "a row goes in on any August day that its ground is ready, whatever held it up" {
+  holdup = each(Holdup.all)
+  for ready in date("2027-07-30").through(date("2027-09-02")) {
+    var garden = garden_with_spare_bed()
+    grow(edit garden, "strawberry", "10,0,1x4", "2023-08-20")
+    hold_up(edit garden, holdup, ready)
+    for today in date("2027-07-30").through(date("2027-09-02")) {
+      day = date("2027-08-01")
+          .through(date("2027-08-31"))
+          .first_where(august_day => august_day >= ready and august_day >= today)
+        else date("2028-08-01")
+      expect plans(garden, "{today}") == "#1 {day} 0,0,1x4"
+    }
+  }
+}
+
+test "a row can wait for the calendar's last August day, and no longer" {
+  (ready, plan) = each(("9999-08-31", "#1 9999-08-31 0,0,1x4"), ("9999-09-01", "#1 nowhere"))
+  var garden = garden_with_spare_bed()
+  grow(edit garden, "strawberry", "10,0,1x4", "2023-08-20")
+  hold_up(edit garden, :trouble, date(ready))
+  expect plans(garden, each("2027-03-01", "9999-08-01", "9999-08-30", "9999-08-31")) == plan
 }
 
 test "a new row follows what the gardener now says of its taste for manure" {

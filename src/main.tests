@@ -409,7 +409,7 @@ test "the schedule follows the gardener's row life" with scenarios {
       "#1 strawberry at 0,0,2x4, planted 2021-08-15, overdue since 2025:",
       "  plant its replacement on 2027-08-01 in 'east', at 4,0,2x4",
       "#2 strawberry at 2,0,2x4, planted 2025-08-15, due in 2029:",
-      "  no bed will have a free, rested patch of 2x4: draw another bed",
+      "  all the room for a patch of 2x4 is promised to the rows above: place them elsewhere, or draw another bed",
     ])
 
     expect run("row-life 7") == "A strawberry row is now kept for 7 years.\n"
@@ -509,6 +509,43 @@ test "manure is judged on the day that the row goes in" with scenarios {
     [
       "#1 strawberry at 0,0,1x4, planted 2090-08-15, due in 2094:",
       "  plant its replacement on 2094-08-10 in 'well', at 5,0,1x4",
+    ],
+  )
+}
+
+test "a row is told when the rows above have all its room" with scenarios {
+  expect_schedule(
+    [
+      "bed draw long 0,0,1x6",
+      "bed draw short 2,0,1x3",
+      "plant strawberry 5,0,1x3 --on 2090-08-10",
+      "plant strawberry 7,0,1x6 --on 2090-08-15",
+      "plant strawberry 9,0,1x7 --on 2090-08-20",
+    ],
+    [
+      "#1 strawberry at 5,0,1x3, planted 2090-08-10, due in 2094:",
+      "  plant its replacement on 2094-08-01 in 'long', at 0,0,1x3",
+      "#2 strawberry at 7,0,1x6, planted 2090-08-15, due in 2094:",
+      "  all the room for a patch of 1x6 is promised to the rows above: place them elsewhere, or draw another bed",
+      "#3 strawberry at 9,0,1x7, planted 2090-08-20, due in 2094:",
+      "  no bed will have a free, rested patch of 1x7: draw another bed",
+    ],
+  )
+}
+
+test "the schedule doesn't count on a replaced row being dug out" with scenarios {
+  expect_schedule(
+    [
+      "bed draw old 0,0,1x4",
+      "bed draw next 2,0,1x4",
+      "plant strawberry old --on 2090-08-15",
+      "plant strawberry next --on 2094-08-12 --replaces 1",
+    ],
+    [
+      "#1 strawberry at 0,0,1x4, planted 2090-08-15, due in 2094:",
+      "  remove it once its replacement is in: #2 strawberry at 2,0,1x4, from 2094-08-12",
+      "#2 strawberry at 2,0,1x4, planted 2094-08-12, due in 2098:",
+      "  no bed will have a free, rested patch of 1x4: draw another bed",
     ],
   )
 }

@@ -425,6 +425,8 @@ test "the schedule agrees with trying every square in every August" (
     } else if planned.first_august(size, due, now) is some(wish) {
       :advised(new) = plan else panic("a row that has room was given none")
       planned.accept(new, size, wish)
+    } else if model.first_august(size, due, now) is not none {
+      expect plan is :crowded_out
     } else {
       expect plan is :nowhere
     }

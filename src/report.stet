@@ -137,6 +137,8 @@ fn renewal_lines(renewal: Renewal, today: Date) -> Text {
     :advised(new) =>
       "plant its replacement on {new.stay.span.from} in '{new.spot.bed}', at {new.spot.area}"
     :recorded(new) => "remove it once its replacement is in: {new}"
+    :crowded_out => "all the room for a patch of {row.area.shape()} is promised to the rows above: "
+      + "place them elsewhere, or draw another bed"
     :nowhere => "no bed will have a free, rested patch of {row.area.shape()}: draw another bed"
     :past_calendar => "the calendar ends before it can be replaced"
   }

@@ -15,7 +15,12 @@ const last_slot = slot_of(9999, planting_days)
 
 pub data NewRow { stay: Stay, spot: Spot }
 
-pub type Plan = advised(NewRow) | recorded(Record) | nowhere | past_calendar
+pub type Plan =
+  | advised(NewRow)
+  | recorded(Record)
+  | crowded_out  // All its room is promised to the rows above it.
+  | nowhere      // It would have no room even without them.
+  | past_calendar
 
 pub data Renewal { row: Record, due_year: Int, plan: Plan }
 
@@ -241,6 +246,9 @@ pub fn schedule(garden: Garden, today: Date) -> List<Renewal> {
     } else if first_new_row(planned, crop, row.area.shape(), due_year, today) is some(new) {
       _ = planned.plant(new.stay, new.spot.area)
       renewals.push(Renewal { row, due_year, plan: :advised(new) })
+    } else if new_row_in(garden, crop, row.area.shape(), last_slot, today) is not none {
+      // The real garden holds no promises, and any room that it ever has is there on the last day.
+      renewals.push(Renewal { row, due_year, plan: :crowded_out })
     } else {
       renewals.push(Renewal { row, due_year, plan: :nowhere })
     }

@@ -1,6 +1,6 @@
 import ./garden { RowLife }
 import ./name { Name }
-import ./samples { date, empty_garden, grow, rect }
+import ./samples { date, empty_garden, grow, rect, stay_of }
 import ./troubles { Trouble }
 
 // Has room for two new rows of 1x4.
@@ -15,6 +15,7 @@ fn plans(garden: Garden, today: Str) -> Text {
     .map(renewal => match renewal.plan {
       :advised(new) => "#{renewal.row.number} {new.stay.span.from} {new.spot.area}"
       :recorded(new) => "#{renewal.row.number} by #{new.number}"
+      :crowded_out => "#{renewal.row.number} crowded out"
       :nowhere => "#{renewal.row.number} nowhere"
       :past_calendar => "#{renewal.row.number} past the calendar"
     })
@@ -37,7 +38,36 @@ test "the oldest rows choose first, and never the same ground" {
   grow(edit garden, "strawberry", "12,0,4x1", "2024-05-05")
   grow(edit garden, "strawberry", "12,1,4x1", "2015-05-05", "2020-09-01")
   grow(edit garden, "raspberry", "12,2,4x1", "2015-05-05")
-  expect plans(garden, "2027-03-01") == "#2 2027-08-01 0,0,1x4; #3 2028-08-01 1,0,1x4; #1 nowhere"
+  expect plans(garden, "2027-03-01")
+    == "#2 2027-08-01 0,0,1x4; #3 2028-08-01 1,0,1x4; #1 crowded out"
+}
+
+test "a row is crowded out of ground that it would have waited for, unless it can wait for more" {
+  var garden = garden_with_spare_bed()
+  grow(edit garden, "strawberry", "10,0,1x4", "2023-08-20")
+  grow(edit garden, "strawberry", "11,0,2x4", "2023-08-20")
+  grow(edit garden, "raspberry", "1,0,3x4", "2010-05-05", "2026-08-12")
+  expect plans(garden, "2027-03-01") == "#1 2027-08-01 0,0,1x4; #2 crowded out"
+  garden.draw_bed(Name("far"), rect("2,0,2x4"))
+  expect plans(garden, "2027-03-01") == "#1 2027-08-01 0,0,1x4; #2 2030-08-12 2,0,2x4"
+}
+
+test "a recorded planting isn't a promise" {
+  var garden = garden_with_spare_bed()
+  grow(edit garden, "strawberry", "10,0,2x4", "2023-08-20")
+  grow(edit garden, "strawberry", "12,0,2x4", "2023-08-21")
+  expect plans(garden, "2027-03-01") == "#1 2027-08-01 0,0,2x4; #2 crowded out"
+  _ = garden.plant(stay_of(garden, "strawberry", "2027-08-01"), rect("0,0,2x4"), replaces: 1)
+  expect plans(garden, "2027-03-01") == "#1 by #3; #2 nowhere; #3 nowhere"
+}
+
+test "a row that outlasts the calendar isn't blamed on the rows above" {
+  var garden = garden_with_spare_bed()
+  grow(edit garden, "strawberry", "10,0,2x4", "9995-08-20")
+  grow(edit garden, "strawberry", "12,0,2x4", "9995-08-21")
+  grow(edit garden, "strawberry", "14,0,2x4", "9996-08-20")
+  expect plans(garden, "9999-08-31")
+    == "#1 9999-08-31 0,0,2x4; #2 crowded out; #3 past the calendar"
 }
 
 test "a new row waits until some ground is free and has rested" {

@@ -128,18 +128,19 @@ fn first_new_row(garden: Garden, crop: Crop, shape: Shape, due_year: Int, today:
     is_full(garden, crop.family, shape, due_year, last_slot, today)
   }
 
-  var too_soon = first_slot(due_year, today)
-  if new_row_in(garden, crop, shape, too_soon, today) is some(on_time) { return on_time }
+  first = first_slot(due_year, today)
+  if new_row_in(garden, crop, shape, first, today) is some(on_time) { return on_time }
 
   // A row has no end, so ground that suits it on one day suits it on every later one.
-  var soon_enough = last_slot
+  var too_soon = first, soon_enough = last_slot
   if too_soon >= soon_enough { return none }
   var found = try new_row_in(garden, crop, shape, soon_enough, today)
   while soon_enough - too_soon > 1 {
     invariant slot_of(found.stay.span.from.year, found.stay.span.from.day) == soon_enough
     invariant is_full(garden, crop.family, shape, 0, too_soon, today)
 
-    slot = (too_soon + soon_enough) / 2
+    // Most waits are short, so the steps start at a year and double until one finds room.
+    slot = too_soon + min(too_soon - first + planting_days, (soon_enough - too_soon) / 2)
     if new_row_in(garden, crop, shape, slot, today) is some(sooner) {
       found = sooner
       soon_enough = slot

@@ -57,3 +57,12 @@ prints 'plant its replacement' strawberries
 prints 'Recorded #12041' plant pea 'strip 3' --on 2027-05-10
 prints '2027-07-20' remove 12041 --on 2027-07-20
 prints 'Renamed' bed rename everything field
+
+# Every row has to wait for the middle of a later August, and then only ten have room.
+prints '70 years' row-life 70
+prints 'Recorded #12042' trouble wilt field --on 2090-08-17
+prints 'plant its replacement' strawberries
+[ "$(grep -c 'plant its replacement on 2095-08-17' out)" -eq 40 ]
+prints 'Recorded #12043' trouble wet 0,0,50x55 --on 2026-05-01
+prints 'promised to the rows above' strawberries
+[ "$(grep -c 'promised to the rows above' out)" -eq 30 ]

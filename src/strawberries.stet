@@ -212,6 +212,10 @@ pub fn schedule(garden: Garden, today: Date) -> List<Renewal> {
     every i in 0..result.size { misses_no_room(garden, result[..i], result[i], today) }
   }
 
+  claim if succeeds {
+    every renewal in result { gives_true_reason(garden, renewal, today) }
+  }
+
   // Each new row is planted in a copy of the garden, which keeps the later ones off its ground.
   var planned = copy garden, renewals = List<Renewal>()
   rows = garden.records.filter(record => record.is_standing_row()).sorted_by(row => row.span.from)
@@ -229,6 +233,7 @@ pub fn schedule(garden: Garden, today: Date) -> List<Renewal> {
 
     invariant share_no_ground(renewals)
     invariant every i in 0..at { misses_no_room(garden, renewals[..i], renewals[i], today) }
+    invariant every renewal in renewals { gives_true_reason(garden, renewal, today) }
 
     // Those are the new rows, so the copy rules out no other ground.
     prove every stay: Stay, patch: Rect {
@@ -292,6 +297,25 @@ spec fn misses_no_room(garden: Garden, earlier: [Renewal], renewal: Renewal, tod
         and not is_promised(earlier, patch) {
       renewal.plan is :advised(new) and new.stay.span.from <= stay.span.from
     }
+  }
+}
+
+// Whether a row with no place blames the right thing: the rows above if it would have room without
+// them, the calendar if it has no August day left, and otherwise the beds.
+spec fn gives_true_reason(garden: Garden, renewal: Renewal, today: Date) -> Bool {
+  :planting(crop) = renewal.row.event else return false
+  is_too_late = renewal.due_year > 9999 or (today.year == 9999 and today.month > 8)
+  has_room = any stay: Stay, patch: Rect {
+    is_in_season(stay, crop.family, renewal.due_year, today)
+      and is_in_a_bed(garden, patch, renewal.row.area.shape())
+      and suits(garden, stay, patch)
+  }
+
+  match renewal.plan {
+    :advised(_) | :recorded(_) => true
+    :crowded_out => has_room
+    :nowhere => not has_room and not is_too_late
+    :past_calendar => is_too_late
   }
 }
 

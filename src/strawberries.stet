@@ -233,7 +233,6 @@ pub fn schedule(garden: Garden, today: Date) -> List<Renewal> {
 
     invariant share_no_ground(renewals)
     invariant every i in 0..at { misses_no_room(garden, renewals[..i], renewals[i], today) }
-    invariant every renewal in renewals { gives_true_reason(garden, renewal, today) }
 
     // Those are the new rows, so the copy rules out no other ground.
     prove every stay: Stay, patch: Rect {

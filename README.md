@@ -51,6 +51,8 @@ The gate bed has moved, but half of it is still on the old potato ground:
 
 Until you record its harvest, an annual is taken to hold its ground to the New Year after its season. Bushes and strawberries hold theirs until you remove them. Places that have rested are ranked by fresh manure, which some crops like and others dislike, and then by the longest rest. The built-in rest periods are only rules of thumb, so set your own.
 
+`garden strawberries` gives each row's replacement the earliest August day with room, from the year that it's due, and records nothing. The oldest rows choose first, and a younger one is told if they've been promised all of its room. The schedule never counts on a standing row being dug out, even one that has its replacement. Recording the removal, with `garden remove`, frees the ground once it has rested.
+
 ## How far it's checked
 
 Proved, for every garden:
@@ -63,8 +65,9 @@ Proved, for every garden:
 - Every bed that meets those conditions is ranked. Given a size, so is every bed that has such a patch anywhere in it, running either way.
 - A bush or a strawberry row is given no end but one that the gardener records, on a day that has come. Adding or changing a crop never guesses whether it's a bush.
 - Every standing strawberry row is on the schedule once, oldest first, and is called replaced just when a standing row names it.
-- A new row is the old one's crop and size, lies in a bed, meets the conditions above, and is never on another new row's ground. It goes in an August that hasn't passed, no earlier than the year that it's due.
-- A new row gets the first such August with room that older rows have left, and is sent nowhere only if there's none. Room is judged on 1 August, or today once August has begun, up to the year 9999.
+- A new row is the old one's crop and size, lies in a bed, meets the conditions above, and is never on another new row's ground. It goes in on an August day that hasn't passed, no earlier than the year that it's due.
+- A new row gets the first such day with room that the rows above it have left, and has no place only if there's no such day up to the year 9999.
+- A row with no place blames the rows above just when it would have room if nothing were promised to them. It blames the calendar just when it has no August day left.
 
 Where the proofs stop:
 - They start from a crop, a place and dates that have already been worked out from the command line, and end before the answer is printed.

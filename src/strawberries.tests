@@ -132,6 +132,15 @@ test "a row is never replaced on its own ground" {
   expect plans(garden, "2027-03-01") == "#1 nowhere"
 }
 
+test "a replaced row's ground is only used once it's recorded as removed, and has rested" {
+  var garden = garden_with_spare_bed()
+  grow(edit garden, "strawberry", "0,0,1x4", "2021-08-20")
+  _ = garden.plant(stay_of(garden, "strawberry", "2025-08-10"), rect("1,0,1x4"), replaces: 1)
+  expect plans(garden, "2027-03-01") == "#1 by #2; #2 nowhere"
+  _ = garden.remove(1, date("2026-08-20"), date("2027-03-01"))
+  expect plans(garden, "2027-03-01") == "#2 2030-08-20 0,0,1x4"
+}
+
 test "a row that's sent nowhere gets a place once a bed is drawn for it" (
   planted: Date,
   today: Date,

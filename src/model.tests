@@ -303,14 +303,14 @@ fn Model.judge(self, spot: Spot, wish: Wish) -> ((Int, Int), Text) {
   (score, "{spot.bed}")
 }
 
+// Where the beds are first drawn.
+const bed_one = Patch { x: 0, y: 0, wide: 3, long: 3 }
+const bed_two = Patch { x: 2, y: 1, wide: 3, long: 3 }
+
 // Takes the steps in a new garden and in the model, which have to refuse the same ones.
 fn after_steps(steps: [Step]) -> (Garden, Model) {
   var garden = Garden(Shape { width: side, length: side }), model = Model {}
-  first_beds: List<Step> = [
-    :draw(:one, Patch { x: 0, y: 0, wide: 3, long: 3 }),
-    :draw(:two, Patch { x: 2, y: 1, wide: 3, long: 3 }),
-  ]
-
+  first_beds: List<Step> = [:draw(:one, bed_one), :draw(:two, bed_two)]
   for step in first_beds + steps {
     var next = copy model, was_refused = false
     is_allowed = next.take_step(step)
@@ -402,13 +402,19 @@ test "the schedule agrees with trying every square in every August" (
   rows: Rows,
   steps: List<Step>,
   now: Tick,
+  wilts: (Tick?, Tick?),
 ) {
   first_rows: List<Step> = rows.map(row => {
     patch = Patch { x: row.x, y: row.y, wide: 1, long: if row.is_long { 3 } else { 2 } }
     Step.plant_row(patch, row.from, row.replaces)
   })
 
-  (garden, model) = after_steps(first_rows + steps)
+  // Wilt over a whole bed often makes a row wait for the middle of an August.
+  var last_steps = List<Step>()
+  if wilts.0 is some(seen) { last_steps.push(:trouble(:wilt, bed_one, seen)) }
+  if wilts.1 is some(seen) { last_steps.push(:trouble(:wilt, bed_two, seen)) }
+
+  (garden, model) = after_steps(first_rows + steps + last_steps)
   standing = model.standing_rows().sorted_by(row => row.from)
   renewals = strawberries.schedule(garden, day_of(now))
   expect renewals.map(renewal => renewal.row.number) == standing.map(row => row.number)

@@ -262,3 +262,25 @@ pub fn rank(garden: Garden, stay: Stay, shape: Shape? = none) -> List<Spot> {
 
   spots.sorted_by(spot => (spot.demerit(stay.crop.manure), spot.bed))
 }
+
+pub spec fn is_in_a_bed(garden: Garden, patch: Rect, shape: Shape) -> Bool {
+  any _, bed in garden.beds { is_patch_of(patch, bed, shape) }
+}
+
+// Whether some bed has a patch for the crop. It's quicker than ranking them, since manure and
+// rested relatives only decide the order.
+pub fn has_room(garden: Garden, stay: Stay, shape: Shape) -> Bool {
+  claim if garden.rests.has(stay.crop.family) { succeeds }
+  claim if succeeds {
+    result == any patch: Rect {
+      is_in_a_bed(garden, patch, shape) and suits(garden, stay, patch)
+    }
+  }
+
+  for bed, area in garden.beds {
+    soil = Soil { ..Soil.under(garden, stay, area), manured: [], relatives: [] }
+    if best_patch(soil, bed, area, shape, :ignores) is not none { return true }
+  }
+
+  false
+}

@@ -4,7 +4,7 @@ import ./crops { Crop }
 import ./garden { Garden }
 import ./ground { Rect, Shape }
 import ./name { Name }
-import ./ranking { Spot, is_patch_of }
+import ./ranking { Spot, is_in_a_bed, is_patch_of }
 import ./record { Record }
 import ./rotation { suits }
 import ./stay { Stay }
@@ -55,10 +55,6 @@ spec fn is_in_season(stay: Stay, family: Name, due_year: Int, today: Date) -> Bo
     and day >= today
 }
 
-spec fn is_in_a_bed(garden: Garden, patch: Rect, shape: Shape) -> Bool {
-  any _, bed in garden.beds { is_patch_of(patch, bed, shape) }
-}
-
 // Whether no bed has a suitable patch on any day in season, up to and including the last slot.
 spec fn is_full(
   garden: Garden,
@@ -79,6 +75,10 @@ spec fn is_full(
 
 // Slots number the days of all the Augusts, so that 31 August is followed by the next 1 August.
 fn slot_of(year: Int, august_day: Int) -> Int { year * planting_days + august_day - 1 }
+
+fn day_of(slot: Int) -> Date? {
+  Date.of(slot / planting_days, planting_month, slot % planting_days + 1)
+}
 
 // The first slot that's neither past nor before the row is due.
 fn first_slot(due_year: Int, today: Date) -> Int {
@@ -108,9 +108,23 @@ fn new_row_in(garden: Garden, crop: Crop, shape: Shape, slot: Int, today: Date) 
     is_full(garden, crop.family, shape, 0, slot, today)
   }
 
-  day = try Date.of(slot / planting_days, planting_month, slot % planting_days + 1)
-  stay = Stay(crop, day, none, today)
+  stay = Stay(crop, try day_of(slot), none, today)
   NewRow { stay, spot: try ranking.rank(garden, stay, shape).first() }
+}
+
+// Whether `new_row_in` would find a place.
+fn has_room_in(garden: Garden, crop: Crop, shape: Shape, slot: Int, today: Date) -> Bool {
+  require crop.habit is :strawberry
+  require first_slot(0, today) <= slot <= last_slot
+  claim if garden.rests.has(crop.family) { succeeds }
+  claim if succeeds and result {
+    not is_full(garden, crop.family, shape, slot / planting_days, slot, today)
+  }
+
+  claim if succeeds and not result { is_full(garden, crop.family, shape, 0, slot, today) }
+
+  day = day_of(slot) else panic("the slot is in the calendar")
+  ranking.has_room(garden, Stay(crop, day, none, today), shape)
 }
 
 // The best place on the first August day that has one, from the year that the old row is due.
@@ -134,22 +148,17 @@ fn first_new_row(garden: Garden, crop: Crop, shape: Shape, due_year: Int, today:
   // A row has no end, so ground that suits it on one day suits it on every later one.
   var too_soon = first, soon_enough = last_slot
   if too_soon >= soon_enough { return none }
-  var found = try new_row_in(garden, crop, shape, soon_enough, today)
+  if not has_room_in(garden, crop, shape, soon_enough, today) { return none }
   while soon_enough - too_soon > 1 {
-    invariant slot_of(found.stay.span.from.year, found.stay.span.from.day) == soon_enough
+    invariant not is_full(garden, crop.family, shape, due_year, soon_enough, today)
     invariant is_full(garden, crop.family, shape, 0, too_soon, today)
 
     // Most waits are short, so the steps start at a year and double until one finds room.
     slot = too_soon + min(too_soon - first + planting_days, (soon_enough - too_soon) / 2)
-    if new_row_in(garden, crop, shape, slot, today) is some(sooner) {
-      found = sooner
-      soon_enough = slot
-    } else {
-      too_soon = slot
-    }
+    if has_room_in(garden, crop, shape, slot, today) { soon_enough = slot } else { too_soon = slot }
   }
 
-  found
+  new_row_in(garden, crop, shape, soon_enough, today)
 }
 
 fn replacement_of(garden: Garden, row: Record) -> Record? {
@@ -251,7 +260,7 @@ pub fn schedule(garden: Garden, today: Date) -> List<Renewal> {
     } else if first_new_row(planned, crop, row.area.shape(), due_year, today) is some(new) {
       _ = planned.plant(new.stay, new.spot.area)
       renewals.push(Renewal { row, due_year, plan: :advised(new) })
-    } else if new_row_in(garden, crop, row.area.shape(), last_slot, today) is not none {
+    } else if has_room_in(garden, crop, row.area.shape(), last_slot, today) {
       // The real garden holds no promises, and any room that it ever has is there on the last day.
       renewals.push(Renewal { row, due_year, plan: :crowded_out })
     } else {

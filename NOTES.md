@@ -13,6 +13,9 @@ None.
 7. A refused command, a crash or two people recording at once never loses what was recorded.
 8. A new strawberry row is sent only to ground that is all free, clear of harmful troubles and fully rested on the day named.
 9. No row waits past an August day on which it could have gone in, given what's promised to the rows above it.
+10. Every place in a plan is all free, clear of harmful troubles and fully rested, counting the plan's other places as well as the records.
+11. If no beds overlap, and `advise` offers the wishes places in a different bed each, every wish gets a place.
+12. A plan is recorded whole, exactly as printed, or not at all.
 
 ## Other rules
 - Lengths go to the centimetre, and a plot is at most 10 km on a side. Rectangles that only touch don't overlap.
@@ -35,9 +38,14 @@ None.
 - Manure is fresh for a year from the day that it's spread. Ranking goes by the whole percent of a place that's under it, and a full tie goes by the bed's name.
 - Blight, clubroot, potato-nematode, white-rot and wilt have usual families and durations. Any other trouble harms every family until it's cured, unless `--harms` or `--years` says otherwise.
 - For a bed that's ruled out, the advice names the obstacle that lasts longest, or the oldest of equals. With `--size`, some patch may be ready before that one goes.
-- Each crop is ranked on its own, so two may have the same best place. Ground is only reserved by recording a planting, and that goes for the strawberry schedule's places too.
+- `advise` ranks each crop on its own, so two may have the same best place. Ground is only reserved by recording a planting, and that goes for a plan's places and the strawberry schedule's too.
 - A strawberry row is due in August of the year that it reaches the row life. Its replacement has the same size, running either way.
 - A replacement goes in on the earliest August day on which some bed has a suitable patch that isn't promised to a row above it. That day is in the due year or a later one, and never before today. Ground that's ready on 31 August gets its row that day, and ground that's ready on 1 September waits for the next 1 August, whether a planting, a rest or a trouble held it up.
 - An earlier day beats a better place. The places that suit on that day are ranked as usual, with manure judged on that day.
 - The oldest rows choose first, and never give way so that a younger one fits. A row that gets no place, but would if nothing were promised to the rows above it, is told so. A recorded planting isn't a promise, and a row that only has to wait just gets its date and place.
 - The schedule never counts on a standing row being dug out, even one that has its replacement.
+- A plan's wishes choose in the order typed, whatever their dates. A wish's list is what `advise` would rank for it if the places already given were recorded, and it gets no place only if that list is empty.
+- To weigh a place, a wish supposes it given and goes through the later wishes in order, keeping each one that could have a different bed from those already kept. Only the beds' names count, even where beds overlap. Of two places, the better keeps the earliest wish on which they differ, and of equals the wish takes the highest on its list.
+- A wish with no place blames the wishes above if `advise` would find it a place in the garden as recorded. Otherwise no bed suits it, even if there are no beds.
+- A plan doesn't give way to the strawberry schedule. It warns of each advised replacement that would go in later or lose its place, and not of one that only moves. A wish for strawberries is an ordinary new row, which replaces none.
+- `plan --record` numbers its plantings in the order typed. If any wish has no place it's refused, and names the first such wish's crop.

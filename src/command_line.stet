@@ -7,10 +7,12 @@ import ./garden { RowLife }
 import ./ground { Rect, Shape }
 import ./name { Name }
 import ./place { Place }
+import ./wish { Wish }
 
 // Remembers what grew on each patch of a garden, and advises where crops can go.
 // An AREA is X,Y,WIDTHxLENGTH in metres from the plot's south-west corner, such as 2,3,1.2x4.
 // A PLACE is a bed's name or an AREA. A DATE is written 2027-05-10.
+// A WISH is CROP[,SIZE][,FROM[,UNTIL]], such as cabbage or radish,1x2,2027-04-20,2027-06-01.
 pub data Options {
   file: cli.File?,  // the garden's file, if it isn't garden.json
   command: Command,
@@ -35,10 +37,12 @@ pub type Command =
   | history(place: Place?)  // list all that happened to the ground under a place, or the whole plot
   | check(crop: Name, place: Place, Dates)  // say whether a crop can go in a place, and why
   | advise(crops: CropNames, AdviceOptions)  // rank the beds for each crop
+  | plan(wishes: Wishes, PlanOptions)  // share out the beds among a season's wishes
   | strawberries  // schedule replacements for the strawberry rows
   | row_life(years: RowLife)  // set how many years a strawberry row is kept
 
 pub type CropNames = List<Name> where it.size > 0
+pub type Wishes = List<Wish> where it.size > 0
 
 pub type BedCommand =
   | draw(name: Name, area: Rect)        // draw a bed, or redraw it somewhere else
@@ -105,3 +109,9 @@ pub data AdviceOptions {
 pub AdviceOptions is cli.Cli {
   on as "--on DATE", until as "--until DATE", size as "--size WIDTHxLENGTH"
 }
+
+pub data PlanOptions {
+  on: Date?,  // when a wish with no FROM would be planted, if not today
+}
+
+pub PlanOptions is cli.Cli { on as "--on DATE" }

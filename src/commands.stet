@@ -9,9 +9,11 @@ import ./record { Record }
 import ./refusal { Refusal }
 import ./report
 import ./rotation
+import ./season { Answer, Request }
 import ./stay { Stay }
 import ./store
 import ./troubles { CommonTrouble, Trouble }
+import ./wish { Wish }
 
 pub fn run(command: Command, path: Path, today: Date) -> Text {
   // A record is only ended or struck out by the command for that, and only the one that it names.
@@ -81,6 +83,7 @@ pub fn run(command: Command, path: Path, today: Date) -> Text {
         crops.map(crop => Stay(garden.crop(crop), options.on else today, options.until, today))
       stays.map(stay => report.advice(garden, stay, options.size)).join("\n")
     }
+    :plan(wishes, options) => report.plan(plan(store.load(path), wishes, options.on, today))
     :strawberries => report.schedule(store.load(path), today)
     :row_life(years) => store.change(path, garden => {
       garden.row_life = years
@@ -161,6 +164,15 @@ fn plant(
   obstacles = rotation.obstacles(garden, stay, area)
   record = garden.plant(stay, area, options.note, options.replaces)
   "Recorded {record}.\n" + report.warning(obstacles)
+}
+
+fn plan(garden: Garden, wishes: [Wish], on: Date?, today: Date) -> List<Answer> {
+  requests = wishes.map(wish => Request {
+    stay: Stay(garden.crop(wish.crop), wish.from else on else today, wish.until, today),
+    shape: wish.size,
+  })
+
+  season.plan(garden, requests)
 }
 
 fn note_trouble(

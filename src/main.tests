@@ -418,15 +418,20 @@ test "the schedule follows the gardener's row life" with scenarios {
   })
 }
 
-// Runs the commands on a plot with no beds, and expects the schedule to be these lines.
-fn expect_schedule(commands: [Str], expected: [Str]) {
+// Runs the commands on a plot with no beds. Then the question has to print these lines, and save
+// nothing.
+fn expect_answer(commands: [Str], question: Str, expected: [Str]) {
   scenarios.run(main, autostart: false, () => {
     _ = run("init 20x30")
     for command in commands { _ = run(command) }
     saved = read_file("garden.json")
-    expect run("strawberries") == lines(expected)
+    expect run(question) == lines(expected)
     expect read_file("garden.json") == saved
   })
+}
+
+fn expect_schedule(commands: [Str], expected: [Str]) {
+  expect_answer(commands, "strawberries", expected)
 }
 
 test "strawberries follow garlic on the day that it's lifted" with scenarios {
@@ -576,6 +581,61 @@ test "a row whose replacement is recorded doesn't get a second one" with scenari
     expect refusal("plant strawberry middle --replaces 2").starts_with("--replaces needs")
     _ = run("strike 2")
     expect run("strawberries").contains("plant its replacement on 2027-08-01")
+  })
+}
+
+test "one wish follows another, and those with no place are told why" with scenarios {
+  expect_answer(
+    ["bed draw gate 0,0,2x4", "trouble blight 1,1,1x1 --on 2026-08-01"],
+    "plan radish,2027-04-20,2027-06-01 cabbage cucumber potato --on 2027-06-01",
+    [
+      "Plan:",
+      "  1.  radish    gate  0,0,2x4  2027-04-20 to 2027-06-01  0% freshly manured",
+      "  3.  cucumber  gate  0,0,2x4  2027-06-01 to 2028-01-01  0% freshly manured",
+      "No place:",
+      "  2.  cabbage  all its room is promised to the wishes above",
+      "  4.  potato   no bed suits it",
+    ],
+  )
+}
+
+test "wishes start today, share a bed, and can name a crop twice" with scenarios {
+  expect_answer(["bed draw gate 0,0,2x4"], "plan pea,1x4 Pea,4x1", [
+    "Plan:",
+    "  1.  pea  gate  0,0,1x4  2027-03-01 to 2028-01-01  0% freshly manured",
+    "  2.  pea  gate  1,0,1x4  2027-03-01 to 2028-01-01  0% freshly manured",
+  ])
+}
+
+test "a wish leaves time for the rest before a relative that was typed first" with scenarios {
+  expect_answer(
+    ["bed draw gate 0,0,2x4"],
+    "plan tomato,2030-06-01 potato,2027-05-10,2027-06-02 potato,2027-05-10,2027-06-01",
+    [
+      "Plan:",
+      "  1.  tomato  gate  0,0,2x4  2030-06-01 to 2031-01-01  0% freshly manured",
+      "  3.  potato  gate  0,0,2x4  2027-05-10 to 2027-06-01  0% freshly manured",
+      "No place:",
+      "  2.  potato  all its room is promised to the wishes above",
+    ],
+  )
+}
+
+test "with no beds, no bed suits a wish" with scenarios {
+  expect_answer([], "plan pea", ["No place:", "  1.  pea  no bed suits it"])
+}
+
+test "a wish is refused as advise would refuse it, unless it's mistyped" with scenarios {
+  with_garden(() => {
+    expect refusal("plan pea peas") == refusal("advise peas")
+    expect refusal("plan pea,2027-05-10,2027-05-10")
+      == refusal("advise pea --on 2027-05-10 --until 2027-05-10")
+    expect refusal("plan currant,2026-05-10,2027-03-02")
+      == refusal("advise currant --on 2026-05-10 --until 2027-03-02")
+    for command in ["plan", "plan pea radish,2027-04-20,1x2 --on 2027-05-10", "plan peas pea,"] {
+      outcome = run_command(command)
+      expect outcome == CommandResult { exit_code: 2, stderr: outcome.stderr }
+    }
   })
 }
 

@@ -5,6 +5,7 @@ import ./garden { Garden }
 import ./ground { Rect, Shape }
 import ./ranking { Spot }
 import ./rotation { Obstacle }
+import ./season { Answer }
 import ./stay { Stay }
 import ./strawberries { Renewal }
 
@@ -83,6 +84,8 @@ pub fn verdict(garden: Garden, stay: Stay, area: Rect) -> Text {
   obstacle_list("No, {stay.crop.name} shouldn't go there, {stay.span}:", obstacles)
 }
 
+fn manure_share(spot: Spot) -> Text { "{spot.percent_manured}% freshly manured" }
+
 fn spot_row(position: Int, spot: Spot, stay: Stay) -> List<Text> {
   family = stay.crop.family
   rested = if spot.last_grown is some(day) {
@@ -91,7 +94,7 @@ fn spot_row(position: Int, spot: Spot, stay: Stay) -> List<Text> {
     "no {family} on record"
   }
 
-  ["{position}.", "{spot.bed}", "{spot.area}", "{spot.percent_manured}% freshly manured", rested]
+  ["{position}.", "{spot.bed}", "{spot.area}", manure_share(spot), rested]
 }
 
 // Names the most lasting obstacle in a bed that wasn't ranked.
@@ -150,4 +153,22 @@ pub fn schedule(garden: Garden, today: Date) -> Text {
   renewals = strawberries.schedule(garden, today)
   if renewals.is_empty() { return "No strawberry rows are standing.\n" }
   renewals.map(renewal => renewal_lines(renewal, today)).join("")
+}
+
+pub fn plan(answers: [Answer]) -> Text {
+  var placed = List<List<Text>>(), others = List<List<Text>>()
+  for at, answer in answers {
+    wish: List<Text> = ["{at + 1}.", "{answer.stay.crop.name}"]
+    match answer.outcome {
+      :given(spot) =>
+        placed.push(wish + ["{spot.bed}", "{spot.area}", "{answer.stay.span}", manure_share(spot)])
+      :crowded_out => others.push(wish + ["all its room is promised to the wishes above"])
+      :nowhere => others.push(wish + ["no bed suits it"])
+    }
+  }
+
+  var output = ""
+  if not placed.is_empty() { output += section("Plan:", placed) }
+  if not others.is_empty() { output += section("No place:", others) }
+  output
 }

@@ -599,6 +599,57 @@ test "one wish follows another, and those with no place are told why" with scena
   )
 }
 
+test "a wish leaves its best bed to a later one that has no other" with scenarios {
+  expect_answer(
+    [
+      "bed draw gate 0,0,2x4",
+      "bed draw well 3,0,2x4",
+      "plant turnip gate --on 2025-05-10",
+      "manure well --on 2026-10-10",
+    ],
+    "plan potato cabbage --on 2027-05-10",
+    [
+      "Plan:",
+      "  1.  potato   gate  0,0,2x4  2027-05-10 to 2028-01-01  0% freshly manured",
+      "  2.  cabbage  well  3,0,2x4  2027-05-10 to 2028-01-01  100% freshly manured",
+    ],
+  )
+}
+
+test "a wish spares the later ones where beds overlap" with scenarios {
+  expect_answer(
+    ["bed draw all 0,0,4x4", "bed draw east 2,0,2x4", "bed draw west 0,0,2x4"],
+    "plan pea beet onion --on 2027-05-10",
+    [
+      "Plan:",
+      "  1.  pea   east  2,0,2x4  2027-05-10 to 2028-01-01  0% freshly manured",
+      "  2.  beet  west  0,0,2x4  2027-05-10 to 2028-01-01  0% freshly manured",
+      "No place:",
+      "  3.  onion  all its room is promised to the wishes above",
+    ],
+  )
+}
+
+test "sparing the next wish beats sparing two after it" with scenarios {
+  expect_answer(
+    [
+      "bed draw big 0,0,3x3",
+      "bed draw long 4,0,1x4",
+      "bed draw wide 4,0,2x2",
+      "trouble wet big --on 2026-05-01 --harms onion --harms carrot",
+    ],
+    "plan pea beet,3x3 onion,1x4 carrot,2x2",
+    [
+      "Plan:",
+      "  1.  pea   long  4,0,1x4  2027-03-01 to 2028-01-01  0% freshly manured",
+      "  2.  beet  big   0,0,3x3  2027-03-01 to 2028-01-01  0% freshly manured",
+      "No place:",
+      "  3.  onion   all its room is promised to the wishes above",
+      "  4.  carrot  all its room is promised to the wishes above",
+    ],
+  )
+}
+
 test "wishes start today, share a bed, and can name a crop twice" with scenarios {
   expect_answer(["bed draw gate 0,0,2x4"], "plan pea,1x4 Pea,4x1", [
     "Plan:",

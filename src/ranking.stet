@@ -267,8 +267,16 @@ pub spec fn is_in_a_bed(garden: Garden, patch: Rect, shape: Shape) -> Bool {
   any _, bed in garden.beds { is_patch_of(patch, bed, shape) }
 }
 
-// Whether some bed has a patch for the crop. It's quicker than ranking them, since manure and
-// rested relatives only decide the order.
+// Some place in the bed that suits the crop, if `rank` would list the bed. It's quicker to find
+// than the best one, since manure and rested relatives only decide the order.
+pub fn some_place(garden: Garden, stay: Stay, bed: Name, shape: Shape?) -> Rect? {
+  area = garden.bed(bed)
+  soil = Soil { ..Soil.under(garden, stay, area), manured: [], relatives: [] }
+  if shape is some(wanted) { return best_patch(soil, bed, area, wanted, :ignores)?.area }
+  if soil.is_clear(area) { area } else { none }
+}
+
+// Whether some bed has a patch for the crop.
 pub fn has_room(garden: Garden, stay: Stay, shape: Shape) -> Bool {
   claim if garden.rests.has(stay.crop.family) { succeeds }
   claim if succeeds {
@@ -277,9 +285,8 @@ pub fn has_room(garden: Garden, stay: Stay, shape: Shape) -> Bool {
     }
   }
 
-  for bed, area in garden.beds {
-    soil = Soil { ..Soil.under(garden, stay, area), manured: [], relatives: [] }
-    if best_patch(soil, bed, area, shape, :ignores) is not none { return true }
+  for bed, _ in garden.beds {
+    if some_place(garden, stay, bed, shape) is not none { return true }
   }
 
   false

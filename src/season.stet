@@ -1,6 +1,8 @@
 // Shares out the beds among a season's wishes.
 import ./garden { Garden }
-import ./ground { Shape }
+import ./ground { Rect, Shape }
+import ./matching
+import ./name { Name }
 import ./ranking { Spot }
 import ./stay { Stay }
 
@@ -14,13 +16,50 @@ pub type Outcome =
 
 pub data Answer { stay: Stay, outcome: Outcome }
 
+// A bed that's on a request's list, and a place there that suits it.
+data Opening { bed: Name, area: Rect }
+
+fn openings(garden: Garden, request: Request) -> List<Opening> {
+  garden.beds.keys().filter_map(bed => Opening {
+    bed,
+    area: try ranking.some_place(garden, request.stay, bed, request.shape),
+  })
+}
+
+// The beds that are still on the request's list, now that the area has been planted. A bed only has
+// to be searched again if that's where its opening was.
+fn beds_left(garden: Garden, planted: Rect, request: Request, before: [Opening]) -> List<Name> {
+  before
+    .filter(
+      opening => not opening.area.overlaps(planted)
+        or ranking.some_place(garden, request.stay, opening.bed, request.shape) is not none
+    )
+    .map(opening => opening.bed)
+}
+
+// The place on the request's list that best spares the later ones.
+fn choose(garden: Garden, request: Request, later: [Request]) -> Spot? {
+  before = later.map(other => openings(garden, other))
+
+  // Lists of Bools are ordered by their first difference, and the first of equals wins.
+  ranking.rank(garden, request.stay, request.shape).max_by(spot => {
+    var supposed = copy garden, lists = List<List<Name>>()
+    _ = supposed.plant(request.stay, spot.area)
+    for at, other in later {
+      lists.push(beds_left(supposed, spot.area, other, before[at]))
+    }
+
+    matching.kept(lists)
+  })
+}
+
 // An answer for each request. They choose in order.
 pub fn plan(garden: Garden, requests: [Request]) -> List<Answer> {
   // Each place is planted in a copy of the garden, which the later requests then choose from.
   var planned = copy garden, answers = List<Answer>()
-  for request in requests {
+  for at, request in requests {
     stay = request.stay
-    if ranking.rank(planned, stay, request.shape).first() is some(spot) {
+    if choose(planned, request, requests[at + 1..]) is some(spot) {
       _ = planned.plant(stay, spot.area)
       answers.push(Answer { stay, outcome: :given(spot) })
     } else if ranking.rank(garden, stay, request.shape).is_empty() {

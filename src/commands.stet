@@ -83,7 +83,10 @@ pub fn run(command: Command, path: Path, today: Date) -> Text {
         crops.map(crop => Stay(garden.crop(crop), options.on else today, options.until, today))
       stays.map(stay => report.advice(garden, stay, options.size)).join("\n")
     }
-    :plan(wishes, options) => report.plan(plan(store.load(path), wishes, options.on, today))
+    :plan(wishes, options) => {
+      garden = store.load(path)
+      report.plan(garden, plan(garden, wishes, options.on, today), today)
+    }
     :strawberries => report.schedule(store.load(path), today)
     :row_life(years) => store.change(path, garden => {
       garden.row_life = years

@@ -672,6 +672,76 @@ test "a wish leaves time for the rest before a relative that was typed first" wi
   )
 }
 
+test "a plan says what it would cost the strawberry schedule" with scenarios {
+  expect_answer(
+    [
+      "bed draw long 3,0,1x4",
+      "bed draw short 5,0,1x2",
+      "plant strawberry 0,0,1x4 --on 2093-08-10",
+      "plant strawberry 1,0,1x2 --on 2093-08-11",
+    ],
+    "plan potato,1x4 currant --on 2097-05-10",
+    [
+      "Plan:",
+      "  1.  potato   long   3,0,1x4  2097-05-10 to 2098-01-01  0% freshly manured",
+      "  2.  currant  short  5,0,1x2  from 2097-05-10           0% freshly manured",
+      "Warning: the replacement of #1 slips from 2097-08-01 to 2098-08-01.",
+      "Warning: the replacement of #2 loses its place.",
+    ],
+  )
+}
+
+test "a replacement that only moves, or had no place anyway, gets no warning" with scenarios {
+  expect_answer(
+    [
+      "bed draw gate 3,0,1x4",
+      "bed draw well 5,0,1x4",
+      "plant strawberry 0,0,1x4 --on 2023-08-10",
+      "plant strawberry 1,0,1x5 --on 2023-08-11",
+    ],
+    "plan pea",
+    ["Plan:", "  1.  pea  gate  3,0,1x4  2027-03-01 to 2028-01-01  0% freshly manured"],
+  )
+}
+
+test "a replacement that would go in sooner gets no warning" with scenarios {
+  expect_answer(
+    [
+      "bed draw gate 3,0,1x4",
+      "bed draw well 5,0,1x4",
+      "plant strawberry 0,0,1x4 --on 2023-08-10",
+      "plant strawberry 1,0,1x2 --on 2023-08-11",
+      "plant onion well",
+    ],
+    "plan currant,1x1",
+    [
+      "Plan:",
+      "  1.  currant  gate  3,0,1x1  from 2027-03-01  0% freshly manured",
+      "Warning: the replacement of #1 slips from 2027-08-01 to 2028-08-01.",
+    ],
+  )
+}
+
+test "a wished-for row joins the schedule, and warnings come last, oldest first" with scenarios {
+  expect_answer(
+    [
+      "bed draw gate 3,0,1x4",
+      "bed draw well 5,0,1x4",
+      "plant strawberry 0,0,1x4 --on 2029-08-11",
+      "plant strawberry 1,0,1x4 --on 2029-08-10",
+    ],
+    "plan strawberry,2027-08-01 pea,9x9",
+    [
+      "Plan:",
+      "  1.  strawberry  gate  3,0,1x4  from 2027-08-01  0% freshly manured",
+      "No place:",
+      "  2.  pea  no bed suits it",
+      "Warning: the replacement of #2 loses its place.",
+      "Warning: the replacement of #1 loses its place.",
+    ],
+  )
+}
+
 test "with no beds, no bed suits a wish" with scenarios {
   expect_answer([], "plan pea", ["No place:", "  1.  pea  no bed suits it"])
 }

@@ -7,7 +7,7 @@ import ./ranking { Spot }
 import ./rotation { Obstacle }
 import ./season { Answer }
 import ./stay { Stay }
-import ./strawberries { Renewal }
+import ./strawberries { Renewal, Setback }
 
 // Lines the rows up in columns, indented under a heading.
 fn section(heading: Str, rows: [List<Text>]) -> Text {
@@ -155,7 +155,17 @@ pub fn schedule(garden: Garden, today: Date) -> Text {
   renewals.map(renewal => renewal_lines(renewal, today)).join("")
 }
 
-pub fn plan(answers: [Answer]) -> Text {
+fn setback_line(setback: Setback) -> Text {
+  cost = if setback.now is some(day) {
+    "slips from {setback.was} to {day}"
+  } else {
+    "loses its place"
+  }
+
+  "Warning: the replacement of #{setback.row.number} {cost}.\n"
+}
+
+pub fn plan(garden: Garden, answers: [Answer], today: Date) -> Text {
   var placed = List<List<Text>>(), others = List<List<Text>>()
   for at, answer in answers {
     wish: List<Text> = ["{at + 1}.", "{answer.stay.crop.name}"]
@@ -170,5 +180,6 @@ pub fn plan(answers: [Answer]) -> Text {
   var output = ""
   if not placed.is_empty() { output += section("Plan:", placed) }
   if not others.is_empty() { output += section("No place:", others) }
-  output
+  setbacks = strawberries.setbacks(garden, season.as_planned(garden, answers), today)
+  output + setbacks.map(setback => setback_line(setback)).join("")
 }

@@ -71,3 +71,13 @@ pub fn plan(garden: Garden, requests: [Request]) -> List<Answer> {
 
   answers
 }
+
+// The garden as it would be if the given places were recorded.
+pub fn as_planned(garden: Garden, answers: [Answer]) -> Garden {
+  var planned = copy garden
+  for answer in answers {
+    if answer.outcome is :given(spot) { _ = planned.plant(answer.stay, spot.area) }
+  }
+
+  planned
+}

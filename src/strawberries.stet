@@ -1,5 +1,6 @@
 // Plans when and where each strawberry row is replaced. New rows go in during August.
 import time { Date }
+import ./calendar
 import ./crops { Crop }
 import ./garden { Garden }
 import ./ground { Rect, Shape }
@@ -269,6 +270,26 @@ pub fn schedule(garden: Garden, today: Date) -> List<Renewal> {
   }
 
   renewals
+}
+
+// A replacement that would go in later than it's advised to now, or on no day at all.
+pub data Setback { row: Record, was: Date, now: Date? }
+
+fn Renewal.advised_day(self) -> Date? {
+  if @plan is :advised(new) { new.stay.span.from } else { none }
+}
+
+// What some new plantings would cost the schedule, in its order. They may be rows themselves, so a
+// row's position can differ between the two schedules.
+pub fn setbacks(garden: Garden, planted: Garden, today: Date) -> List<Setback> {
+  after = schedule(planted, today)
+  schedule(garden, today).filter_map(renewal => {
+    was = try renewal.advised_day()
+    same_row =
+      after.first_where(other => other.row == renewal.row) else panic("a planting removes no row")
+    now = same_row.advised_day()
+    if calendar.is_before(was, now) { Setback { row: renewal.row, was, now } } else { none }
+  })
 }
 
 // Only a file that was edited by hand should break this.

@@ -111,7 +111,8 @@ pub AdviceOptions is cli.Cli {
 }
 
 pub data PlanOptions {
-  on: Date?,  // when a wish with no FROM would be planted, if not today
+  on: Date?,     // when a wish with no FROM would be planted, if not today
+  record: Bool,  // record every wish as a planting, if they all have a place
 }
 
 pub PlanOptions is cli.Cli { on as "--on DATE" }

@@ -83,6 +83,12 @@ pub fn run(command: Command, path: Path, today: Date) -> Text {
         crops.map(crop => Stay(garden.crop(crop), options.on else today, options.until, today))
       stays.map(stay => report.advice(garden, stay, options.size)).join("\n")
     }
+    :plan(wishes, options) if options.record => store.change(path, garden => {
+      answers = plan(garden, wishes, options.on, today)
+      reply = report.plan(garden, answers, today)
+      records = season.carry_out(edit garden, answers)
+      reply + records.map(record => "Recorded {record}.\n").join("")
+    })
     :plan(wishes, options) => {
       garden = store.load(path)
       report.plan(garden, plan(garden, wishes, options.on, today), today)

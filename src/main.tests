@@ -760,6 +760,61 @@ test "a wish is refused as advise would refuse it, unless it's mistyped" with sc
   })
 }
 
+test "a plan is recorded as it's printed, in the order typed" with scenarios {
+  scenarios.run(main, autostart: false, () => {
+    _ = run("init 20x30")
+    _ = run("bed draw field 0,0,4x4")
+    _ = run("bed draw strip 5,0,1x4")
+    _ = run("bed draw yard 7,0,1x1")
+    _ = run("manure 2,0,2x4 --on 2026-10-10")
+    _ = run("plant parsley yard --on 2026-05-01")
+    expect run("plan pea potato,2x4 pumpkin,2x4,2027-05-25 currant,1x1 --on 2027-05-10 --record")
+      == lines([
+        "Plan:",
+        "  1.  pea      strip  5,0,1x4  2027-05-10 to 2028-01-01  0% freshly manured",
+        "  2.  potato   field  2,0,2x4  2027-05-10 to 2028-01-01  100% freshly manured",
+        "  3.  pumpkin  field  0,0,2x4  2027-05-25 to 2028-01-01  0% freshly manured",
+        "  4.  currant  yard   7,0,1x1  from 2027-05-10           0% freshly manured",
+        "Recorded #3 pea at 5,0,1x4, 2027-05-10 to 2028-01-01.",
+        "Recorded #4 potato at 2,0,2x4, 2027-05-10 to 2028-01-01.",
+        "Recorded #5 pumpkin at 0,0,2x4, 2027-05-25 to 2028-01-01.",
+        "Recorded #6 currant at 7,0,1x1, from 2027-05-10.",
+      ])
+
+    expect run("history field") == lines([
+      "History of the ground at 0,0,4x4:",
+      "  2026-10-10 to 2027-10-10  #1 manure   at 2,0,2x4",
+      "  2027-05-10 to 2028-01-01  #4 potato   at 2,0,2x4",
+      "  2027-05-25 to 2028-01-01  #5 pumpkin  at 0,0,2x4",
+    ])
+  })
+}
+
+test "a recorded plan keeps its warnings, and the records follow them" with scenarios {
+  with_garden(() => {
+    _ = run("plant strawberry west --on 2023-08-15")
+    answer = run("plan pea beet")
+    expect answer.ends_with("Warning: the replacement of #1 slips from 2027-08-01 to 2028-08-01.\n")
+    expect run("plan pea beet --record")
+      == answer + lines([
+        "Recorded #2 pea at 4,0,2x4, 2027-03-01 to 2028-01-01.",
+        "Recorded #3 beet at 2,0,2x4, 2027-03-01 to 2028-01-01.",
+      ])
+  })
+}
+
+test "a plan that leaves a wish out isn't recorded, and the first such is named" with scenarios {
+  scenarios.run(main, autostart: false, () => {
+    _ = run("init 20x30")
+    _ = run("bed draw gate 0,0,2x4")
+    _ = run("trouble blight 1,1,1x1 --on 2026-08-01")
+    expect refusal(
+      "plan radish,2027-04-20,2027-06-01 cabbage cucumber potato --on 2027-06-01 --record"
+    ) == "there's no place for cabbage, so nothing was recorded (leave out --record to see why)"
+    expect refusal("plan pea potato --record").starts_with("there's no place for potato,")
+  })
+}
+
 test "a record holds the plot and its crop as they are" with scenarios {
   with_garden(() => {
     _ = run("plant pea east")
@@ -817,6 +872,7 @@ table Concurrent | arguments: Str {
   plant          | "plant potato west"
   plant_across   | "plant pea 1,1,2x1"
   plant_apart    | "plant pea east"
+  plan           | "plan beet onion --record"
   list           | "beds"
 }
 
@@ -828,9 +884,15 @@ test "two commands at once act as if one ran after the other" (
   with_garden(() => check_concurrent(first.arguments, second.arguments))
 }
 
+test "a plan is made from the garden that it's recorded in" with scenarios {
+  set_time_limit(120s)
+  other = each("plan pea --record", "plan pea bean --record", "trouble wet east")
+  with_garden(() => check_concurrent("plan beet onion --record", other))
+}
+
 test "whatever fails, the garden is the old one or the new one" with scenarios {
   set_time_limit(120s)
-  command = each("bed draw west 0,5,2x4", "plant pea east", "remove 1")
+  command = each("bed draw west 0,5,2x4", "plant pea east", "remove 1", "plan pea beet --record")
   with_garden(() => {
     _ = run("plant currant west --on 2020-09-20")
     check_all_or_nothing(command)

@@ -23,6 +23,7 @@ pub type Refusal =
   | occupied(Record)
   | ends_too_soon(from: Date)
   | removal_in_future(crop: Name)
+  | no_place(crop: Name)
 
 pub Refusal is Shown {
   fn text(self) -> Text {
@@ -50,6 +51,8 @@ pub Refusal is Shown {
       :ends_too_soon(from) => "it has to end after {from}, the day that it starts"
       :removal_in_future(crop) =>
         "{crop} stays until it has really been removed, so that date can't be in the future"
+      :no_place(crop) =>
+        "there's no place for {crop}, so nothing was recorded (leave out --record to see why)"
     }
   }
 }

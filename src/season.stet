@@ -4,6 +4,8 @@ import ./ground { Rect, Shape }
 import ./matching
 import ./name { Name }
 import ./ranking { Spot }
+import ./record { Record }
+import ./refusal { Refusal }
 import ./stay { Stay }
 
 // A wish whose crop and days have been worked out. With no shape, it wants a whole bed.
@@ -80,4 +82,14 @@ pub fn as_planned(garden: Garden, answers: [Answer]) -> Garden {
   }
 
   planned
+}
+
+// Records a planting for every answer, and returns them. If any is refused, none is recorded.
+pub fn carry_out(edit garden: Garden, answers: [Answer]) -> List<Record> {
+  if answers.first_where(answer => answer.outcome is not :given(_)) is some(unplaced) {
+    fail Refusal.no_place(unplaced.stay.crop.name)
+  }
+
+  garden = as_planned(garden, answers)
+  copy garden.records.last_items(answers.size)
 }

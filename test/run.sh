@@ -49,3 +49,19 @@ fi
 } | true
 [ "$(cat code err)" = 141 ]
 garden history well | grep -qF ' wilt '
+
+# Of five plans at once, three find two beds each. The others are refused, and record nothing.
+garden -f plans.json init 20x30
+for at in 0 1 2 3 4 5 6; do garden -f plans.json bed draw "row $at" "$at,0,1x4"; done
+for at in 0 1 2 3 4; do
+  (
+    code=0
+    garden -f plans.json plan pea beet --record > "plan.$at" 2> /dev/null || code=$?
+    echo "$code" > "planned.$at"
+  ) &
+done
+wait
+[ "$(sort planned.* | tr -d '\n')" = 00011 ]
+cat plan.* | sed -n 's/^Recorded \([^ ]* [^ ]*\) at \([^ ]*\),.*/\1 \2/p' | sort > printed
+garden -f plans.json history | awk 'NR > 1 { print $4, $5, $7 }' | sort | diff printed -
+[ "$(wc -l < printed)" -eq 6 ]

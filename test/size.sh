@@ -54,6 +54,7 @@ prints '1.  strip 13  26,0,2x50  0% freshly manured  no nightshade since 2022-09
 prints '1.  everything' advise cabbage --size 1.2x4 --on 2027-05-10
 prints 'plant its replacement' strawberries
 [ "$(grep -c 'plant its replacement' out)" -eq 40 ]
+prints '3.  pea' plan potato cabbage,1.2x4 pea --on 2027-05-10
 prints 'Recorded #12041' plant pea 'strip 3' --on 2027-05-10
 prints '2027-07-20' remove 12041 --on 2027-07-20
 prints 'Renamed' bed rename everything field

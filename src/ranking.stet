@@ -267,9 +267,22 @@ pub spec fn is_in_a_bed(garden: Garden, patch: Rect, shape: Shape) -> Bool {
   any _, bed in garden.beds { is_patch_of(patch, bed, shape) }
 }
 
+// Whether the place suits the crop, and is the whole bed or a patch of it with the shape.
+pub spec fn is_offered(garden: Garden, stay: Stay, shape: Shape?, bed: Name, place: Rect) -> Bool {
+  suits(garden, stay, place)
+    and garden.beds.get(bed) is some(area)
+    and if shape is some(wanted) { is_patch_of(place, area, wanted) } else { place == area }
+}
+
 // Some place in the bed that suits the crop, if `rank` would list the bed. It's quicker to find
 // than the best one, since manure and rested relatives only decide the order.
 pub fn some_place(garden: Garden, stay: Stay, bed: Name, shape: Shape?) -> Rect? {
+  claim if garden.rests.has(stay.crop.family) and garden.beds.has(bed) { succeeds }
+  claim if succeeds and result is some(place) { is_offered(garden, stay, shape, bed, place) }
+  claim if succeeds and result is none {
+    every place: Rect { not is_offered(garden, stay, shape, bed, place) }
+  }
+
   area = garden.bed(bed)
   soil = Soil { ..Soil.under(garden, stay, area), manured: [], relatives: [] }
   if shape is some(wanted) { return best_patch(soil, bed, area, wanted, :ignores)?.area }

@@ -1,6 +1,7 @@
 // Decides whether a crop may go on a piece of ground, from everything that's recorded beneath it.
 import time { Date }
 import ./calendar { Span, Years, have_passed }
+import ./crops { Crop }
 import ./garden { Garden }
 import ./ground { Rect }
 import ./name { Name }
@@ -19,16 +20,21 @@ spec fn is_rested_after(span: Span, rest: Int, day: Date) -> Bool {
   span.until is some(cleared) and have_passed(rest, cleared, day)
 }
 
+// Whether a planting is there during the stay, or is a relative with too short a rest between them.
+pub spec fn is_too_close(crop: Crop, span: Span, stay: Stay, rest: Int) -> Bool {
+  span.overlaps(stay.span)
+    or (crop.family == stay.crop.family
+      and not is_rested_after(span, rest, stay.span.from)
+      and not is_rested_after(stay.span, rest, span.from))
+}
+
 // The rule: whether this record keeps the crop off the record's ground.
 spec fn rules_out(record: Record, stay: Stay, rest: Int) -> Bool {
   not record.is_struck and match record.event {
     :manure => false
     :trouble(trouble) => record.span.overlaps(stay.span)
       and (trouble.families.size == 0 or trouble.families.has(stay.crop.family))
-    :planting(crop) => record.span.overlaps(stay.span)
-      or (crop.family == stay.crop.family
-        and not is_rested_after(record.span, rest, stay.span.from)
-        and not is_rested_after(stay.span, rest, record.span.from))
+    :planting(crop) => is_too_close(crop, record.span, stay, rest)
   }
 }
 

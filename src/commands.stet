@@ -26,6 +26,10 @@ pub fn run(command: Command, path: Path, today: Date) -> Text {
     command is :init(_) or (last store.decode returned was and obeys(command, today, was, now))
   }
 
+  // A plan is only saved if that's asked for, and it's the plan that was laid out for printing.
+  claim if command is :plan(_, options) and not options.record { store.encode never called }
+  claim before season.carry_out(_, answers) { last report.plan(_, answers, _) returned _ }
+
   // How long a crop stays is what the gardener typed or the garden already knew, and never a guess.
   claim before Garden.define_crop(garden, crop) {
     (command is :crop(_, _, options) and options.habit == crop.habit)

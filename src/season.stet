@@ -346,10 +346,36 @@ pub fn plan(garden: Garden, requests: [Request]) -> List<Answer> {
   answers
 }
 
+// Whether the record is an ordinary planting of the answer's crop, on its ground and for its days.
+spec fn Answer.is_recorded_as(self, record: Record) -> Bool {
+  @outcome is :given(spot)
+    and record == Record {
+      number: record.number,
+      event: :planting(@stay.crop),
+      area: spot.area,
+      span: @stay.span,
+    }
+}
+
+// Whether the records are the earlier ones, followed by one for each answer.
+spec fn adds_all(was: [Record], now: [Record], answers: [Answer]) -> Bool {
+  now.size == was.size + answers.size
+    and now[..was.size] == was
+    and every i, answer in answers { answer.is_recorded_as(now[was.size + i]) }
+}
+
 // The garden as it would be if the given places were recorded.
 pub fn as_planned(garden: Garden, answers: [Answer]) -> Garden {
+  claim if succeeds and every answer in answers { answer.outcome is :given(_) } {
+    adds_all(garden.records, result.records, answers)
+  }
+
   var planned = copy garden
-  for answer in answers {
+  for at, answer in answers {
+    invariant if every done in answers[..at] { done.outcome is :given(_) } {
+      adds_all(garden.records, planned.records, answers[..at])
+    }
+
     if answer.outcome is :given(spot) { _ = planned.plant(answer.stay, spot.area) }
   }
 
@@ -358,6 +384,12 @@ pub fn as_planned(garden: Garden, answers: [Answer]) -> Garden {
 
 // Records a planting for every answer, and returns them. If any is refused, none is recorded.
 pub fn carry_out(edit garden: Garden, answers: [Answer]) -> List<Record> {
+  claim if fails { garden.records == old garden.records }
+  claim if succeeds {
+    adds_all(old garden.records, garden.records, answers)
+      and garden.records == old garden.records + result
+  }
+
   if answers.first_where(answer => answer.outcome is not :given(_)) is some(unplaced) {
     fail Refusal.no_place(unplaced.stay.crop.name)
   }

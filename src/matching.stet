@@ -25,6 +25,7 @@ pub fn kept(lists: [List<Name>]) -> List<Bool> {
 
   var held: List<Name?> = List.filled(lists.size, none)
   for wish in 0..lists.size {
+    // The wishes kept so far have different beds, and the rest haven't asked yet.
     invariant is_valid(lists, held) and every later in wish..lists.size { held[later] is none }
     invariant if all_fit(lists) {
       every done in 0..wish { held[done] is not none }
@@ -57,9 +58,8 @@ fn find_bed(lists: [List<Name>], wish: Int, edit held: List<Name?>, edit tried: 
     (every bed in lists[wish] { tried.has(bed) }) and is_dead_end(lists, held, old tried, tried)
   }
 
-  for at, bed in lists[wish] {
+  for bed in lists[wish] {
     invariant held == old held and every done in old tried { tried.has(done) }
-    invariant every done in lists[wish][..at] { tried.has(done) }
     invariant is_dead_end(lists, held, old tried, tried)
 
     if tried.has(bed) { continue }

@@ -197,7 +197,6 @@ fn choose(garden: Garden, request: Request, later: [Request]) -> Spot? {
       any spot in spots { spares_all(garden, request.stay, spot, later) }
     }
   } by {
-    prove any spot in spots { spot.bed == beds[0] }
     prove every spot in spots {
       if spot.bed == beds[0] {
         is_bed_each(
@@ -258,10 +257,6 @@ proof fn own_bed_spares_others(
     beds[1..],
   )
 
-  prove every i, other in later {
-    ([request] + later)[i + 1] == other and beds[i + 1] != spot.bed
-  }
-
   prove every other: Request, bed: Name, place: Rect {
     if bed != spot.bed and other.can_go(garden, bed, place) { not spot.area.overlaps(place) }
   }
@@ -310,9 +305,6 @@ pub fn plan(garden: Garden, requests: [Request]) -> List<Answer> {
   var planned = copy garden, answers = List<Answer>()
   for at, request in requests {
     invariant answers.size == at and every i in 0..at { answers[i].stay == requests[i].stay }
-    invariant planned.rests == garden.rests
-      and planned.beds == garden.beds
-      and planned.plot == garden.plot
     invariant every stay: Stay, area: Rect {
       suits(planned, stay, area)
         == (suits(garden, stay, area)
@@ -324,7 +316,6 @@ pub fn plan(garden: Garden, requests: [Request]) -> List<Answer> {
         and every answer in answers { answer.outcome is :given(_) }
     }
 
-    prove requests[at..] == [request] + requests[at + 1..]
     stay = request.stay
     if choose(planned, request, requests[at + 1..]) is some(spot) {
       spec was = planned

@@ -36,6 +36,7 @@ The gate bed has moved, but half of it is still on the old potato ground:
 | see what happened on some ground, with each record's number | `garden history gate` |
 | judge a proposed bed, with all the reasons | `garden check cabbage 1,5,3x2 --on 2027-05-20` |
 | find the best patch inside each bed | `garden advise cabbage carrot --size 1x3 --on 2027-05-20` |
+| share out the beds for a season | `garden plan potato cabbage,1x3 --on 2027-05-10` |
 | see when and where to replace each strawberry row | `garden strawberries` |
 | record the new row | `garden plant strawberry 1,6,1x4 --on 2027-08-01 --replaces 2` |
 | keep rows for other than four years | `garden row-life 3` |
@@ -53,6 +54,24 @@ Until you record its harvest, an annual is taken to hold its ground to the New Y
 
 `garden strawberries` gives each row's replacement the earliest August day with room, from the year that it's due, and records nothing. The oldest rows choose first, and a younger one is told if they've been promised all of its room. The schedule never counts on a standing row being dug out, even one that has its replacement. Recording the removal, with `garden remove`, frees the ground once it has rested.
 
+## Planning a season
+
+`garden plan` shares out the beds among your wishes. A wish is `CROP[,SIZE][,FROM[,UNTIL]]`. Without a size it wants a whole bed, and without FROM it starts on the `--on` day, or else today. In the garden above:
+
+    garden plan cabbage potato,1x4 radish,1x2,2027-04-20,2027-06-01 tomato pumpkin,5x5 --on 2027-05-10
+
+    Plan:
+      1.  cabbage  well   3,0,2x4  2027-05-10 to 2028-01-01  100% freshly manured
+      2.  potato   fence  1,6,1x4  2027-05-10 to 2028-01-01  0% freshly manured
+      3.  radish   fence  2,8,1x2  2027-04-20 to 2027-06-01  0% freshly manured
+    No place:
+      4.  tomato   all its room is promised to the wishes above
+      5.  pumpkin  no bed suits it
+
+Wishes choose in the order typed, so put first what matters most. Each takes the place that best spares the wishes after it, and of equals the one that `advise` ranks highest. Patches can share a bed, one crop can follow another, and relatives keep their rest. But a wish only looks ahead to whether the later ones could have a different bed each, going by the beds' names. So a tight packing of patches, or of overlapping beds, can be missed.
+
+A plan doesn't give way to the strawberry schedule, but warns of each replacement that would go in later or lose its place. Nothing is saved until you add `--record`, which makes every wish an ordinary planting, and is refused if any has no place.
+
 ## How far it's checked
 
 Proved, for every garden:
@@ -68,15 +87,21 @@ Proved, for every garden:
 - A new row is the old one's crop and size, lies in a bed, meets the conditions above, and is never on another new row's ground. It goes in on an August day that hasn't passed, no earlier than the year that it's due.
 - A new row gets the first such day with room that the rows above it have left, and has no place only if there's no such day up to the year 9999.
 - A row with no place blames the rows above just when it would have room if nothing were promised to them. It blames the calendar just when it has no August day left.
+- Every place in a plan is the whole bed or the patch that was wished for, and meets the conditions for a recommended place, counting the plan's other places as well as the records.
+- A wish has no place only if the records and the wishes above leave it none. It's told that no bed suits it just when it would have none without those wishes.
+- If no beds overlap, and the wishes have suitable places in a different bed each, every wish gets a place.
+- Recording a plan adds one planting for each wish, in order, with the plan's crop, ground and days, or else adds nothing. Without `--record`, a plan saves nothing.
 
 Where the proofs stop:
 - They start from a crop, a place and dates that have already been worked out from the command line, and end before the answer is printed.
 - They take each crop's family and habit, and each trouble's families, as the garden has them.
 - The rule about saving ends at the garden that's turned into JSON, and doesn't cover crashes.
-- The schedule is proved never to be refused only if the beds are on the plot, and each row's crop and family are known. That the commands keep those true is only tested.
+- Working out a schedule or a plan is proved never to be refused only if the beds are on the plot, and the crops and their families are known. That the commands keep those true is only tested.
 
 Only tested:
 - The order of the ranking, the share of manured ground, that a bed's patch or a new row's place is the best one, and when an unharvested annual is taken to end. These are compared with slow models that try every square, with summer and winter crops, bushes, strawberries, troubles and cures.
+- That a wish takes the place that best spares the later ones, and the highest of equals. This is compared with a slow model that tries every way to hand out the beds.
+- A plan's warnings about strawberries, that `--record` accepts a plan in which every wish has a place, and the time that twenty wishes take on thirty beds.
 - The built-in crops, rest periods and troubles, against a second list. That catches a slip, but doesn't show that they're good gardening.
 - Reading the command line, what each option does, which obstacle is named for a bed, printing the answers, and saving. That includes reading the file back, crashes, power cuts, a failing disk, several commands at once, and a garden of 12,000 records.
 

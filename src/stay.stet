@@ -25,14 +25,20 @@ pub fn Stay.new(crop: Crop, from: Date, until: Date?, today: Date) -> Stay {
   Stay { crop, span: Span { from, until: end } }
 }
 
-// Harvests often go unrecorded, so an annual is taken to stay until the New Year after its season.
-// That errs toward a longer rest.
-fn season_end(habit: Habit, planted: Date) -> Date? {
+// The year whose season a planting belongs to. A bush or a strawberry row belongs to none.
+pub fn season_year(habit: Habit, planted: Date) -> Int? {
   is_for_next_season = match habit {
     :annual => planted.month >= 10
     :winter => planted.month >= 8
     :perennial | :strawberry => return none
   }
 
-  Date.of(planted.year + if is_for_next_season { 2 } else { 1 }, 1, 1)
+  planted.year + if is_for_next_season { 1 } else { 0 }
+}
+
+// Harvests often go unrecorded, so an annual is taken to stay until the New Year after its season.
+// That errs toward a longer rest.
+fn season_end(habit: Habit, planted: Date) -> Date? {
+  year = try season_year(habit, planted)
+  Date.of(year + 1, 1, 1)
 }

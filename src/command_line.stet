@@ -30,6 +30,7 @@ pub type Command =
   | crops  // list the families, their rest periods and their crops
   | plant(crop: Name, place: Place, PlantOptions)  // record a planting
   | remove(number: Int, When)  // record that a planting was harvested or dug out
+  | clear(place: Place, When)  // record that the season's crops in a place were harvested
   | manure(place: Place, ManureOptions)  // record that manure was spread
   | trouble(name: Name, place: Place, TroubleOptions)  // record a soil trouble, such as clubroot
   | cure(number: Int, When)  // record that a soil trouble is over

@@ -58,7 +58,13 @@ pub fn run(command: Command, path: Path, today: Date) -> Text {
       store.change(path, garden => plant(edit garden, crop, place, options, today))
     :remove(number, when) => store.change(path, garden => {
       was = garden.record(number)
-      "Recorded {garden.remove(number, when.on, today)} (it was {was.span}).\n"
+      report.new_end(was, garden.remove(number, when.on, today))
+    })
+    :clear(place, when) => store.change(path, garden => {
+      area = garden.locate(place)
+      day = when.on else today
+      harvested = garden.clear(area, day)
+      report.clearing(garden, harvested, garden.standing(area, day))
     })
     :manure(place, options) => store.change(path, garden => {
       area = garden.locate(place)
@@ -68,7 +74,7 @@ pub fn run(command: Command, path: Path, today: Date) -> Text {
       store.change(path, garden => note_trouble(edit garden, name, place, options, today))
     :cure(number, when) => store.change(path, garden => {
       was = garden.record(number)
-      "Recorded {garden.cure(number, when.on, today)} (it was {was.span}).\n"
+      report.new_end(was, garden.cure(number, when.on, today))
     })
     :strike(number) => store.change(path, garden => "Struck out {garden.strike(number)}.\n")
     :history(place) => {

@@ -306,6 +306,28 @@ pub fn Garden.remove(edit self, number: Int, on: Date?, today: Date) -> Record {
   now
 }
 
+// Whether clearing the area on that day harvests this record.
+fn is_harvested(record: Record, area: Rect, day: Date) -> Bool {
+  :planting(crop) = record.event else return false
+  season = stay.season_year(crop.habit, record.span.from) else return false  // A bush stays.
+  not record.is_struck
+    and area.contains(record.area)
+    and record.span.from < day
+    and record.span.has(day)
+    and season <= day.year
+}
+
+// Records the season's crops in the area as harvested on that day. Returns them as they were, in
+// order of number.
+pub fn Garden.clear(edit self, area: Rect, day: Date) -> List<Record> {
+  harvested = @records.filter(record => is_harvested(record, area, day))
+  for edit record in @records {
+    if is_harvested(record, area, day) { record.span = Span { ..record.span, until: day } }
+  }
+
+  harvested
+}
+
 // Records the day that a trouble is over, or corrects that day.
 pub fn Garden.cure(edit self, number: Int, on: Date?, today: Date) -> Record {
   claim differ_only_at(old @records, @records, number)
@@ -355,4 +377,11 @@ pub fn Garden.history(self, area: Rect) -> List<Record> {
   @records
     .filter(record => not record.is_struck and record.area.overlaps(area))
     .sorted_by(record => record.span.from)
+}
+
+// The plantings that hold any part of the area on that day, in order of number.
+pub fn Garden.standing(self, area: Rect, day: Date) -> List<Record> {
+  @records.filter(
+    record => record.is_planting() and record.area.overlaps(area) and record.span.has(day)
+  )
 }

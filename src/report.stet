@@ -4,6 +4,7 @@ import unicode
 import ./garden { Garden }
 import ./ground { Rect, Shape }
 import ./ranking { Spot }
+import ./record { Record }
 import ./rotation { Obstacle }
 import ./season { Answer }
 import ./stay { Stay }
@@ -53,6 +54,19 @@ pub fn history(garden: Garden, area: Rect) -> Text {
 
   if rows.is_empty() { return "Nothing is recorded at {area}.\n" }
   section("History of the ground at {area}:", rows)
+}
+
+pub fn new_end(was: Record, now: Record) -> Text { "Recorded {now} (it was {was.span}).\n" }
+
+// `harvested` has the crops as they were before the garden was cleared.
+pub fn clearing(garden: Garden, harvested: [Record], left: [Record]) -> Text {
+  ended = if harvested.is_empty() {
+    "Nothing to clear.\n"
+  } else {
+    harvested.map(was => new_end(was, garden.record(was.number))).join("")
+  }
+
+  ended + left.map(record => "Left {record}.\n").join("")
 }
 
 fn explain(obstacle: Obstacle) -> Text {

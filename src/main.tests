@@ -1003,6 +1003,7 @@ table Concurrent | arguments: Str {
   plant_across   | "plant pea 1,1,2x1"
   plant_apart    | "plant pea east"
   plan           | "plan beet onion --record"
+  clear          | "clear west --on 2027-09-20"
   list           | "beds"
 }
 
@@ -1018,6 +1019,25 @@ test "a plan is made from the garden that it's recorded in" with scenarios {
   set_time_limit(120s)
   other = each("plan pea --record", "plan pea bean --record", "trouble wet east")
   with_garden(() => check_concurrent("plan beet onion --record", other))
+}
+
+test "a bed is cleared as it stands, whoever else is recording" with scenarios {
+  set_time_limit(120s)
+  other = each("clear west", "remove 2 --on 2027-02-01", "plant dill west", "bed draw west 0,0,2x2")
+  with_garden(() => {
+    _ = run("plant pea 0,0,2x2 --on 2027-01-10")
+    _ = run("plant beet 0,2,2x2 --on 2027-01-10")
+    check_concurrent("clear west", other)
+  })
+}
+
+test "whatever fails, all of a bed's crops are cleared or none is" with scenarios {
+  set_time_limit(120s)
+  with_garden(() => {
+    _ = run("plant pea 0,0,2x2 --on 2027-01-10")
+    _ = run("plant beet 0,2,2x2 --on 2027-01-10")
+    check_all_or_nothing("clear west")
+  })
 }
 
 test "whatever fails, the garden is the old one or the new one" with scenarios {

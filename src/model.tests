@@ -64,6 +64,7 @@ type Step =
   | plant_row(Patch, from: Tick, replaces: Few?)
   | row_life(years: Reach)
   | remove(number: Few, day: Tick)
+  | clear(Patch, day: Tick)
   | strike(number: Few)
   | manure(Patch, day: Tick)
   | trouble(Ailment, Patch, day: Tick)
@@ -157,6 +158,31 @@ fn Model.standing_rows(self) -> List<Entry> {
     .filter(entry => entry.what is :plant(:strawberry) and entry.until == for_ever)
 }
 
+// The numbers of the plantings that are on any of the squares that day, in order.
+fn Model.growing(self, ground: [(Int, Int)], day: Int) -> List<Int> {
+  numbers = ground
+    .flat_map(square => @diary(square))
+    .filter(entry => entry.what is :plant(_) and entry.from <= day < entry.until)
+    .map(entry => entry.number)
+  Set.of(numbers).keys().sorted()
+}
+
+// Returns the numbers of the crops that were harvested.
+fn Model.clear(edit self, patch: Patch, day: Int) -> List<Int> {
+  outside = squares(0, 0, side, side).filter(square => not patch.squares().has(square))
+  harvested = @growing(patch.squares(), day).filter(number => {
+    entry = @entry(number) else panic("what's growing is in a diary")
+    :plant(plant) = entry.what else panic("only plants grow")
+    next_season = day - day % year + if plant.kind is :winter { august } else { october }
+    plant.kind is not :bush
+      and entry.from < min(day, next_season)
+      and not @growing(outside, day).has(number)
+  })
+
+  for number in harvested { @set_end(number, day) }
+  harvested
+}
+
 // Returns false if the step has to be refused.
 fn Model.take_step(edit self, step: Step) -> Bool {
   match step {
@@ -194,6 +220,7 @@ fn Model.take_step(edit self, step: Step) -> Bool {
       :plant(plant) = entry.what else return false
       @set_end(number, plant.end(entry.from, day - entry.from) else return false)
     }
+    :clear(patch, day) => _ = @clear(patch, day)
     :cure(number, day) => {
       entry = @entry(number) else return false
       if entry.what is not :trouble(_) or day <= entry.from { return false }
@@ -233,6 +260,7 @@ fn apply(edit garden: Garden, step: Step) {
       _ = garden.plant(stay_of(garden, :strawberry, from, none), patch.rect(), none, replaces)
     :row_life(years) => garden.row_life = years
     :remove(number, day) => _ = garden.remove(number, day_of(day), day_of(today))
+    :clear(patch, day) => _ = garden.clear(patch.rect(), day_of(day))
     :cure(number, day) => _ = garden.cure(number, day_of(day), day_of(today))
     :strike(number) => _ = garden.strike(number)
     :manure(patch, day) => _ = garden.spread_manure(patch.rect(), day_of(day))
@@ -361,6 +389,20 @@ test "the garden agrees with a diary of every square" (
           == model.ranking(wanted, wish)
       }
     }
+  }
+}
+
+// A step seldom clears just where and when a crop stands, so this tries every day.
+test "clearing harvests and leaves what the diaries say" (steps: List<Step>, patch: Patch) {
+  (garden, model) = after_steps(steps)
+  place = each(patch, bed_one)
+  for day in 0..=55 {
+    var cleared = copy garden, expected = copy model
+    expect cleared.clear(place.rect(), day_of(day)).map(record => record.number)
+      == expected.clear(place, day)
+    expect cleared.standing(place.rect(), day_of(day)).map(record => record.number)
+      == expected.growing(place.squares(), day)
+    expect_same_diaries(cleared, expected)
   }
 }
 

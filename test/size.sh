@@ -57,6 +57,10 @@ prints 'plant its replacement' strawberries
 prints '3.  pea' plan potato cabbage,1.2x4 pea --on 2027-05-10
 prints 'Recorded #12041' plant pea 'strip 3' --on 2027-05-10
 prints '2027-07-20' remove 12041 --on 2027-07-20
+prints 'Left #12040 strawberry' clear everything --on 2026-08-01
+[ "$(grep -c '^Recorded .* to 2026-08-01 (it was' out)" -eq 200 ]
+[ "$(grep -c '^Left' out)" -eq 40 ]
+prints 'Nothing to clear.' clear everything --on 2026-08-01
 prints 'Renamed' bed rename everything field
 
 # Every row has to wait for the middle of a later August, and then only ten have room.

@@ -3,6 +3,7 @@ import time { Date }
 import ./command_line { BedCommand, Command, CropOptions, PlantOptions, TroubleOptions }
 import ./crops { Crop }
 import ./garden { Garden }
+import ./ground { Rect }
 import ./name { Name }
 import ./place { Place }
 import ./record { Record }
@@ -16,8 +17,10 @@ import ./troubles { CommonTrouble, Trouble }
 import ./wish { Wish }
 
 pub fn run(command: Command, path: Path, today: Date) -> Text {
-  // A record is only ended or struck out by the command for that, and only the one that it names.
+  // A record is only ended or struck out by the command for that, and only if it's named,
+  // by its number or by its ground.
   claim before Garden.remove(_, number, _, _) { command is :remove(named, _) and named == number }
+  claim before Garden.clear(_, _, _) { command is :clear(_, _) }
   claim before Garden.cure(_, number, _, _) { command is :cure(named, _) and named == number }
   claim before Garden.strike(_, number) { command is :strike(named) and named == number }
 
@@ -114,11 +117,11 @@ pub fn run(command: Command, path: Path, today: Date) -> Text {
 // Whether each record is as it was, or has changed just as the command says.
 spec fn obeys(command: Command, today: Date, was: Garden, now: Garden) -> Bool {
   now.records.size >= was.records.size and every i, record in was.records {
-    now.records[i] == record or asks_for(command, today, record, now.records[i])
+    now.records[i] == record or asks_for(command, today, was, record, now.records[i])
   }
 }
 
-spec fn asks_for(command: Command, today: Date, was: Record, now: Record) -> Bool {
+spec fn asks_for(command: Command, today: Date, before: Garden, was: Record, now: Record) -> Bool {
   match command {
     :strike(number) => was.number == number and now == Record { ..was, is_struck: true }
     :remove(number, when) | :cure(number, when) => was.number == number
@@ -127,6 +130,18 @@ spec fn asks_for(command: Command, today: Date, was: Record, now: Record) -> Boo
       and now.span.until == (when.on else today)
       // A record only gains days if the gardener types a date.
       and (when.on is not none or every day: Date { was.span.has(day) or not now.span.has(day) })
+    :clear(place, when) => {
+      named: Rect? = match place {
+        :bed(name) => before.beds.get(name)
+        :area(typed) => typed
+      }
+
+      named is some(area)
+        and garden.is_ready_to_clear(was, area, when.on else today)
+        and now == Record { ..was, span: now.span }
+        and now.span.from == was.span.from
+        and now.span.until == (when.on else today)
+    }
     else => false
   }
 }

@@ -31,12 +31,12 @@ pub type Garden {
   }
 
   // Nothing that's done to beds, crops or the plot touches what has been recorded.
-  claim every method except [plant, spread_manure, note_trouble, add, remove, cure, strike] {
+  claim every method except [plant, spread_manure, note_trouble, add, remove, clear, cure, strike] {
     @records == old @records
   }
 
-  // A record only changes when the gardener names it by its number.
-  claim every method except [remove, cure, strike] {
+  // A record only changes when the gardener names it by its number, or clears its ground.
+  claim every method except [remove, clear, cure, strike] {
     @records.size >= (old @records).size
       and every i in 0..(old @records).size { @records[i] == (old @records)[i] }
   }
@@ -306,8 +306,26 @@ pub fn Garden.remove(edit self, number: Int, on: Date?, today: Date) -> Record {
   now
 }
 
+// Whether this is a crop of that day's season or an earlier one, which went in before the day and
+// still stands on it, with none of its ground outside the area.
+pub spec fn is_ready_to_clear(record: Record, area: Rect, day: Date) -> Bool {
+  sown = record.span.from
+  not record.is_struck
+    and area.contains(record.area)
+    and sown < day
+    and not (record.span.until is some(end) and end <= day)
+    and record.event is :planting(crop)
+    and match crop.habit {
+      :annual => sown.year < day.year or sown.month < 10
+      :winter => sown.year < day.year or sown.month < 8
+      :perennial | :strawberry => false
+    }
+}
+
 // Whether clearing the area on that day harvests this record.
 fn is_harvested(record: Record, area: Rect, day: Date) -> Bool {
+  claim result == is_ready_to_clear(record, area, day)
+
   :planting(crop) = record.event else return false
   season = stay.season_year(crop.habit, record.span.from) else return false  // A bush stays.
   not record.is_struck
@@ -320,12 +338,59 @@ fn is_harvested(record: Record, area: Rect, day: Date) -> Bool {
 // Records the season's crops in the area as harvested on that day. Returns them as they were, in
 // order of number.
 pub fn Garden.clear(edit self, area: Rect, day: Date) -> List<Record> {
+  claim result == (old @records).filter(was => is_ready_to_clear(was, area, day))
+  claim @records.size == (old @records).size
+  claim every i, was in old @records {
+    @records[i]
+      == if is_ready_to_clear(was, area, day) {
+        Record { ..was, span: Span { ..was.span, until: day } }
+      } else {
+        was
+      }
+  }
+
+  // Nothing changes but a planting's end, and nothing gains a day.
+  claim identical(self, Garden { ..old self, records: @records })
+  claim every i, was in old @records {
+    now = @records[i]
+    (now == was or was.is_planting())
+      and now == Record { ..was, span: Span { ..was.span, until: now.span.until } }
+      and every other: Date { was.span.has(other) or not now.span.has(other) }
+  }
+
+  // A record with any ground outside the area is as it was, and so is a bush.
+  claim every i, was in old @records {
+    every x: Int, y: Int {
+      @records[i] == was or area.covers(x, y) or not was.area.covers(x, y)
+    }
+  }
+
+  claim every i, was in old @records {
+    if was.event is :planting(crop) and crop.habit is :perennial | :strawberry {
+      @records[i] == was
+    }
+  }
+
   harvested = @records.filter(record => is_harvested(record, area, day))
   for edit record in @records {
     if is_harvested(record, area, day) { record.span = Span { ..record.span, until: day } }
   }
 
   harvested
+}
+
+// Clearing the same place again, on the same day, changes nothing. This is only here to be proved.
+pub fn clearing_again_changes_nothing(
+  take garden: Garden,
+  area: Rect,
+  day: Date,
+) -> ProofOnly<Bool> {
+  claim result
+
+  _ = garden.clear(area, day)
+  spec once = garden
+  again = garden.clear(area, day)
+  proof_only(again.is_empty() and identical(garden, once))
 }
 
 // Records the day that a trouble is over, or corrects that day.
@@ -381,6 +446,11 @@ pub fn Garden.history(self, area: Rect) -> List<Record> {
 
 // The plantings that hold any part of the area on that day, in order of number.
 pub fn Garden.standing(self, area: Rect, day: Date) -> List<Record> {
+  claim every record in result { @records.has(record) }
+  claim every record in @records {
+    result.has(record) == any x: Int, y: Int { area.covers(x, y) and record.grows_at(x, y, day) }
+  }
+
   @records.filter(
     record => record.is_planting() and record.area.overlaps(area) and record.span.has(day)
   )

@@ -41,6 +41,7 @@ The gate bed has moved, but half of it is still on the old potato ground:
 | record the new row | `garden plant strawberry 1,6,1x4 --on 2027-08-01 --replaces 2` |
 | keep rows for other than four years | `garden row-life 3` |
 | record a harvest, or a bush that was dug out | `garden remove 1 --on 2024-09-07` |
+| record the harvest of a whole bed | `garden clear well --on 2027-09-20` |
 | record that a trouble is over | `garden cure 5` |
 | strike out a mistake | `garden strike 4` |
 | list the crops and rest periods | `garden crops` |
@@ -72,11 +73,28 @@ Wishes choose in the order typed, so put first what matters most. Each takes the
 
 A plan doesn't give way to the strawberry schedule, but warns of each replacement that would go in later or lose its place. Nothing is saved until you add `--record`, which makes every wish an ordinary planting, and is refused if any has no place.
 
+## Clearing a bed
+
+`garden clear` records the season's crops in a place as harvested, today or on the `--on` day, which may be still to come. That frees their ground, and its rest counts from then. In the garden above:
+
+    garden plant carrot 2,8,2x2 --on 2027-05-01
+    garden plant garlic 2,6,2x2 --on 2027-10-01
+    garden clear fence --on 2027-10-20
+
+    Recorded #6 carrot at 2,8,2x2, 2027-05-01 to 2027-10-20 (it was 2027-05-01 to 2028-01-01).
+    Left #2 strawberry at 0,6,1x4, from 2023-08-15.
+    Left #3 currant at 5,9,1x1, from 2012-09-20.
+    Left #7 garlic at 2,6,2x2, 2027-10-01 to 2029-01-01.
+
+It takes the crops that went in before that day and still stand on it, even if you typed a later end. It leaves bushes and strawberries, next season's crops, and any crop that reaches outside the place, and lists whatever still stands there. To end one of those, use `garden remove`.
+
 ## How far it's checked
 
 Proved, for every garden:
-- Renaming, redrawing or erasing a bed leaves every record as it was. Only `remove`, `cure` and `strike` change a record, and each changes just the one that it names.
+- Renaming, redrawing or erasing a bed leaves every record as it was. Only `remove`, `cure`, `strike` and `clear` change a record, and the first three change just the one that they name.
 - `remove` and `cure` change only a record's end, and move it later only to a date that was typed.
+- Clearing ends just the annual and winter crops that lie wholly in the place, went in before the day, still stand on it, and don't belong to a later year's season. That day becomes their end. What it lists as left is just the plantings that then hold any of that ground.
+- Clearing changes nothing but plantings' ends, and never makes one later. It never changes a bush, a strawberry row, or a record with any ground outside the place. Clearing the same place again, on the same day, changes nothing.
 - No command saves a garden that has lost one of the records that it read, or has changed a record's ground, first day, note or what it's of.
 - A place's history has every record that shares any ground with it, apart from those that were struck out.
 - No two plantings share ground on any day.

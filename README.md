@@ -93,28 +93,30 @@ It takes the crops that went in before that day and still stand on it, even if y
 Proved, for every garden:
 - Renaming, redrawing or erasing a bed leaves every record as it was. Only `remove`, `cure`, `strike` and `clear` change a record, and the first three change just the one that they name.
 - `remove` and `cure` change only a record's end, and move it later only to a date that was typed.
-- Clearing ends just the annual and winter crops that lie wholly in the place, went in before the day, still stand on it, and don't belong to a later year's season. That day becomes their end. What it lists as left is just the plantings that then hold any of that ground.
+- Clearing ends just the annual and winter crops that lie wholly in the place, went in before the day, still stand on it, and aren't for next season. That day becomes their end. It lists as left just the plantings that still hold any of that ground.
+- A crop is for next season if it went in that same year, from October on for an annual, or from August on for a winter crop. So from New Year on, clearing harvests it too, even garlic that is still wintering.
 - Clearing changes nothing but plantings' ends, and never makes one later. It never changes a bush, a strawberry row, or a record with any ground outside the place. Clearing the same place again, on the same day, changes nothing.
-- No command saves a garden that has lost one of the records that it read, or has changed a record's ground, first day, note or what it's of.
+- No command drops a record from the garden that it saves, or changes what a record is of, its ground, its first day or its note.
 - A place's history has every record that shares any ground with it, apart from those that were struck out.
 - No two plantings share ground on any day.
-- Every square centimetre of a recommended place is free for the crop's whole stay, is clear of troubles that harm it, and has had the gardener's full rest from its family. It also has time for that rest before any relative that's recorded for later.
+- Every square centimetre of a recommended place is free for the crop's whole stay, is clear of troubles that harm it, and has had the gardener's full rest from its family. It also has time for that rest before any planting of the family that's recorded for later.
 - Every bed that meets those conditions is ranked. Given a size, so is every bed that has such a patch anywhere in it, running either way.
 - A bush or a strawberry row is given no end but one that the gardener records, on a day that has come. Adding or changing a crop never guesses whether it's a bush.
-- Every standing strawberry row is on the schedule once, oldest first, and is called replaced just when a standing row names it.
-- A new row is the old one's crop and size, lies in a bed, meets the conditions above, and is never on another new row's ground. It goes in on an August day that hasn't passed, no earlier than the year that it's due.
+- Every standing strawberry row is on the schedule once, oldest first. It counts as replaced just when a standing row was recorded with `--replaces` and its number. A row that's recorded ahead counts as standing.
+- A new row on the schedule is the old one's crop and size, lies in a bed, meets the conditions for a recommended place, and is never on another new row's ground. It goes in on an August day that hasn't passed, no earlier than the year that it's due.
 - A new row gets the first such day with room that the rows above it have left, and has no place only if there's no such day up to the year 9999.
-- A row with no place blames the rows above just when it would have room if nothing were promised to them. It blames the calendar just when it has no August day left.
+- A row with no place is given the true reason: the rows above were promised all its room, no bed will have room, or the calendar ends first.
 - Every place in a plan is the whole bed or the patch that was wished for, and meets the conditions for a recommended place, counting the plan's other places as well as the records.
 - A wish has no place only if the records and the wishes above leave it none. It's told that no bed suits it just when it would have none without those wishes.
 - If no beds overlap, and the wishes have suitable places in a different bed each, every wish gets a place.
 - Recording a plan adds one planting for each wish, in order, with the plan's crop, ground and days, or else adds nothing. Without `--record`, a plan saves nothing.
 
 Where the proofs stop:
-- They start from a crop, a place and dates that have already been worked out from the command line, and end before the answer is printed.
+- They start once the crop, the place and the dates, including today's, have been worked out, and end before the answer is printed.
+- They go by the ends that are on record, even assumed ones. An annual that stays past its assumed end doesn't hold its ground, unless you type a later one.
 - They take each crop's family and habit, and each trouble's families, as the garden has them.
-- The rule about saving ends at the garden that's turned into JSON, and doesn't cover crashes.
-- Working out a schedule or a plan is proved never to be refused only if the beds are on the plot, and the crops and their families are known. That the commands keep those true is only tested.
+- They show that a command drops no record from what it saves. That its change reaches the file, and that a crash loses nothing, is only tested.
+- A schedule or a plan can always be worked out if every bed is on the plot, and every crop and its family are known. That the commands keep the garden that way is only tested.
 
 Only tested:
 - The order of the ranking, the share of manured ground, that a bed's patch or a new row's place is the best one, and when an unharvested annual is taken to end. These are compared with slow models that try every square, with summer and winter crops, bushes, strawberries, troubles and cures.

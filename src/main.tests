@@ -887,6 +887,36 @@ test "clearing leaves next season's crops" with scenarios {
   })
 }
 
+test "tidying a bed in spring leaves the garlic, which only remove ends" with scenarios {
+  with_garden(() => {
+    _ = run("plant garlic 0,0,2x2 --on 2026-10-01")
+    expect run("clear west --on 2027-04-15")
+      == lines(["Nothing to clear.", "Left #1 garlic at 0,0,2x2, 2026-10-01 to 2028-01-01."])
+    expect run("advise carrot --on 2027-05-10").contains("  west  taken by #1 garlic")
+    expect run("remove 1 --on 2027-04-15").contains("2026-10-01 to 2027-04-15 (it was")
+  })
+}
+
+test "crops that wintered are cleared from 1 July, and spring's at any time" with scenarios {
+  with_garden(() => {
+    _ = run("plant garlic 0,0,2x1 --on 2026-08-01")
+    _ = run("plant carrot 0,1,2x1 --on 2026-10-01")
+    _ = run("plant radish 0,2,2x1 --on 2027-04-20")
+    _ = run("plant garlic 0,3,2x1 --on 2027-04-25")
+    expect run("clear west --on 2027-06-30") == lines([
+      "Recorded #3 radish at 0,2,2x1, 2027-04-20 to 2027-06-30 (it was 2027-04-20 to 2028-01-01).",
+      "Recorded #4 garlic at 0,3,2x1, 2027-04-25 to 2027-06-30 (it was 2027-04-25 to 2028-01-01).",
+      "Left #1 garlic at 0,0,2x1, 2026-08-01 to 2028-01-01.",
+      "Left #2 carrot at 0,1,2x1, 2026-10-01 to 2028-01-01.",
+    ])
+
+    expect run("clear west --on 2027-07-01") == lines([
+      "Recorded #1 garlic at 0,0,2x1, 2026-08-01 to 2027-07-01 (it was 2026-08-01 to 2028-01-01).",
+      "Recorded #2 carrot at 0,1,2x1, 2026-10-01 to 2027-07-01 (it was 2026-10-01 to 2028-01-01).",
+    ])
+  })
+}
+
 test "clearing leaves bushes and strawberries, even those that were dug out later" with scenarios {
   with_garden(() => {
     _ = run("plant strawberry 0,0,2x1 --on 2026-05-01")

@@ -306,6 +306,12 @@ pub fn Garden.remove(edit self, number: Int, on: Date?, today: Date) -> Record {
   now
 }
 
+spec fn is_sown_for_winter(record: Record) -> Bool {
+  month = record.span.from.month
+  record.event is :planting(crop)
+    and ((crop.habit is :annual and month >= 10) or (crop.habit is :winter and month >= 8))
+}
+
 // Whether this is a crop of that day's season or an earlier one, which went in before the day and
 // still stands on it, with none of its ground outside the area.
 pub spec fn is_ready_to_clear(record: Record, area: Rect, day: Date) -> Bool {
@@ -367,6 +373,13 @@ pub fn Garden.clear(edit self, area: Rect, day: Date) -> List<Record> {
 
   claim every i, was in old @records {
     if was.event is :planting(crop) and crop.habit is :perennial | :strawberry {
+      @records[i] == was
+    }
+  }
+
+  // A crop that goes in for the winter is still there on 30 June of the next year.
+  claim every i, was in old @records {
+    if is_sown_for_winter(was) and (day.year, day.month) <= (was.span.from.year + 1, 6) {
       @records[i] == was
     }
   }

@@ -1,5 +1,5 @@
 // Compares the program with a slow model that keeps a diary for every square of a tiny plot, and
-// counts time in ticks, eight to a year. The model shares no geometry, dates or rules with the
+// counts time in ticks, ten to a year. The model shares no geometry, dates or rules with the
 // program.
 import time { Date }
 import ./calendar { Span }
@@ -15,19 +15,20 @@ const side = 5
 const for_ever = 1000
 
 // The month and day of a year's ticks: where the rules about seasons turn, and through August.
-const days = [(1, 1), (5, 1), (8, 1), (8, 2), (8, 17), (8, 31), (9, 1), (10, 1)]
-const year = 8
-const august = 2
-const september = 6
-const october = 7
+const days = [(1, 1), (5, 1), (6, 30), (7, 1), (8, 1), (8, 2), (8, 17), (8, 31), (9, 1), (10, 1)]
+const year = 10
+const july = 3
+const august = 4
+const september = 8
+const october = 9
 
 // The day on which everything is recorded. The last few ticks are still to come.
-const today = 48
+const today = 60
 
 type Corner = Int where 0 <= it <= 2
 type Reach = Int where 1 <= it <= 3
-type Tick = Int where 0 <= it <= 55
-type Ticks = Int where 0 <= it <= 14
+type Tick = Int where 0 <= it <= 69
+type Ticks = Int where 0 <= it <= 18
 type Few = Int where 0 <= it <= 3
 type Bed = one | two
 
@@ -173,9 +174,11 @@ fn Model.clear(edit self, patch: Patch, day: Int) -> List<Int> {
   harvested = @growing(patch.squares(), day).filter(number => {
     entry = @entry(number) else panic("what's growing is in a diary")
     :plant(plant) = entry.what else panic("only plants grow")
-    next_season = day - day % year + if plant.kind is :winter { august } else { october }
+    winters = entry.from % year >= if plant.kind is :winter { august } else { october }
+    next_july = entry.from - entry.from % year + year + july
     plant.kind is not :bush
-      and entry.from < min(day, next_season)
+      and entry.from < day
+      and not (winters and day < next_july)
       and not @growing(outside, day).has(number)
   })
 
@@ -393,10 +396,9 @@ test "the garden agrees with a diary of every square" (
 }
 
 // A step seldom clears just where and when a crop stands, so this tries every day.
-test "clearing harvests and leaves what the diaries say" (steps: List<Step>, patch: Patch) {
+fn expect_same_clearing(steps: [Step], place: Patch) {
   (garden, model) = after_steps(steps)
-  place = each(patch, bed_one)
-  for day in 0..=55 {
+  for day in 0..=69 {
     var cleared = copy garden, expected = copy model
     expect cleared.clear(place.rect(), day_of(day)).map(record => record.number)
       == expected.clear(place, day)
@@ -404,6 +406,14 @@ test "clearing harvests and leaves what the diaries say" (steps: List<Step>, pat
       == expected.growing(place.squares(), day)
     expect_same_diaries(cleared, expected)
   }
+}
+
+test "clearing harvests and leaves what the diaries say" (steps: List<Step>, patch: Patch) {
+  expect_same_clearing(steps, each(patch, bed_one))
+}
+
+test "clearing agrees with the diaries for each plant, in whatever month it went in" {
+  expect_same_clearing([:plant(each(Plant.all), bed_one, each(0..year), none)], bed_one)
 }
 
 // The first August day with room for a row, from the year that starts at `due`. Everything that

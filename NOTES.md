@@ -19,6 +19,7 @@ None.
 13. Clearing changes nothing but plantings' ends, and never makes one later.
 14. Clearing never changes what's recorded on ground outside the place.
 15. Clearing the same place again, on the same day, changes nothing.
+16. Clearing never ends a wintering crop before 1 July of its season.
 
 ## Other rules
 - Lengths go to the centimetre, and a plot is at most 10 km on a side. Rectangles that only touch don't overlap.
@@ -34,7 +35,7 @@ None.
 - A bush or a strawberry row can't be recorded as removed on a day that hasn't come.
 - A planting is removed whole, so record separately the bushes or rows that may be dug out separately.
 - `remove` and `cure` move a record's end to the day that `--on` gives, whether that's earlier or later, and a cure may be still to come. Without `--on` they refuse a record that ended before today, even if its end was only assumed.
-- `clear` harvests each annual or winter crop that lies wholly in the place, went in before the day, still holds its ground on it, and belongs to that year's season or an earlier one. The day may be still to come, and it replaces a later end even if that was typed.
+- `clear` harvests each annual or winter crop that lies wholly in the place, went in before the day, still holds its ground on it, and isn't wintering. A crop that went in the year before its season is wintering until 1 July of that season. The day may be still to come, and it replaces a later end even if that was typed.
 - Bushes and strawberry rows belong to no season, so `clear` never ends one (rule 5), or moves a removal that's already recorded.
 - `clear` lists what it harvested, and then each planting that still holds any of the place on that day, both in order of number. Having nothing to clear isn't a refusal.
 - A record that's struck out stays in the file and keeps its number, but isn't shown or counted.

@@ -86,15 +86,15 @@ A plan doesn't give way to the strawberry schedule, but warns of each replacemen
     Left #3 currant at 5,9,1x1, from 2012-09-20.
     Left #7 garlic at 2,6,2x2, 2027-10-01 to 2029-01-01.
 
-It takes the crops that went in before that day and still stand on it, even if you typed a later end. It leaves bushes and strawberries, next season's crops, and any crop that reaches outside the place, and lists whatever still stands there. To end one of those, use `garden remove`.
+It takes the crops that went in before that day and still stand on it, even if you typed a later end. It leaves bushes and strawberries, wintering crops, and any crop that reaches outside the place, and lists whatever still stands there. An annual that went in from October on, or a winter crop from August on, is wintering until 1 July of the next year. From that day on it's cleared like any other. To end something that was left, use `garden remove`.
 
 ## How far it's checked
 
 Proved, for every garden:
 - Renaming, redrawing or erasing a bed leaves every record as it was. Only `remove`, `cure`, `strike` and `clear` change a record, and the first three change just the one that they name.
 - `remove` and `cure` change only a record's end, and move it later only to a date that was typed.
-- Clearing ends just the annual and winter crops that lie wholly in the place, went in before the day, still stand on it, and aren't for next season. That day becomes their end. It lists as left just the plantings that still hold any of that ground.
-- A crop is for next season if it went in that same year, from October on for an annual, or from August on for a winter crop. So from New Year on, clearing harvests it too, even garlic that is still wintering.
+- Clearing ends just the annual and winter crops that lie wholly in the place, went in before the day, still stand on it, and aren't wintering. That day becomes their end. It lists as left just the plantings that still hold any of that ground.
+- Clearing never ends an annual that went in from October on, or a winter crop that went in from August on, before 1 July of the next year.
 - Clearing changes nothing but plantings' ends, and never makes one later. It never changes a bush, a strawberry row, or a record with any ground outside the place. Clearing the same place again, on the same day, changes nothing.
 - No command drops a record from the garden that it saves, or changes what a record is of, its ground, its first day or its note.
 - A place's history has every record that shares any ground with it, apart from those that were struck out.

@@ -312,8 +312,8 @@ spec fn is_sown_for_winter(record: Record) -> Bool {
     and ((crop.habit is :annual and month >= 10) or (crop.habit is :winter and month >= 8))
 }
 
-// Whether this is a crop of that day's season or an earlier one, which went in before the day and
-// still stands on it, with none of its ground outside the area.
+// Whether this is an annual or a winter crop that went in before the day, still stands on it and
+// isn't wintering, with none of its ground outside the area.
 pub spec fn is_ready_to_clear(record: Record, area: Rect, day: Date) -> Bool {
   sown = record.span.from
   not record.is_struck
@@ -321,11 +321,8 @@ pub spec fn is_ready_to_clear(record: Record, area: Rect, day: Date) -> Bool {
     and sown < day
     and not (record.span.until is some(end) and end <= day)
     and record.event is :planting(crop)
-    and match crop.habit {
-      :annual => sown.year < day.year or sown.month < 10
-      :winter => sown.year < day.year or sown.month < 8
-      :perennial | :strawberry => false
-    }
+    and crop.habit is :annual | :winter
+    and (not is_sown_for_winter(record) or (day.year, day.month) >= (sown.year + 1, 7))
 }
 
 // Whether clearing the area on that day harvests this record.
@@ -334,11 +331,12 @@ fn is_harvested(record: Record, area: Rect, day: Date) -> Bool {
 
   :planting(crop) = record.event else return false
   season = stay.season_year(crop.habit, record.span.from) else return false  // A bush stays.
+  is_wintering = record.span.from.year < season and (day.year, day.month) < (season, 7)
   not record.is_struck
     and area.contains(record.area)
     and record.span.from < day
     and record.span.has(day)
-    and season <= day.year
+    and not is_wintering
 }
 
 // Records the season's crops in the area as harvested on that day. Returns them as they were, in

@@ -333,6 +333,62 @@ test "a planting that goes against the advice is recorded, with a warning" with 
   })
 }
 
+test "a trouble warns of each planting to come that it harms, in order of number" with scenarios {
+  with_garden(() => {
+    _ = run("plant cabbage 0,0,2x2 --on 2097-05-10")
+    _ = run("plant pea 0,2,2x1 --on 2097-05-10")
+    _ = run("plant radish 1,3,2x1 --on 2096-04-20")
+    _ = run("plant cabbage west --on 2026-05-20")
+    planned = run("history 1,3,2x1")
+    expect run("trouble clubroot west --on 2026-08-01 --years 80") == lines([
+      "Recorded #5 clubroot (harms brassica) at 0,0,2x4, 2026-08-01 to 2106-08-01.",
+      "Warning: #1 cabbage at 0,0,2x2, 2097-05-10 to 2098-01-01, now goes against the advice:",
+      "  troubled by #5 clubroot (harms brassica) at 0,0,2x4, 2026-08-01 to 2106-08-01",
+      "Warning: #3 radish at 1,3,2x1, 2096-04-20 to 2097-01-01, now goes against the advice:",
+      "  troubled by #5 clubroot (harms brassica) at 0,0,2x4, 2026-08-01 to 2106-08-01",
+    ])
+
+    expect run("history west").contains("#5 clubroot")
+    _ = run("strike 5")
+    expect run("history 1,3,2x1") == planned
+  })
+}
+
+test "a later harvest warns of a relative whose rest it spoils, just once" with scenarios {
+  with_garden(() => {
+    _ = run("plant onion west --on 2093-05-01 --until 2093-08-01")
+    _ = run("plant garlic 0,0,2x2 --on 2096-09-15")
+    _ = run("plant garlic 0,2,2x2 --on 2096-09-20")
+    expect run("remove 1 --on 2093-09-20") == lines([
+      "Recorded #1 onion at 0,0,2x4, 2093-05-01 to 2093-09-20 (it was 2093-05-01 to 2093-08-01).",
+      "Warning: #2 garlic at 0,0,2x2, 2096-09-15 to 2098-01-01, now goes against the advice:",
+      "  resting until 2096-09-20 after #1 onion at 0,0,2x4, 2093-05-01 to 2093-09-20",
+    ])
+
+    expect run("remove 1 --on 2093-09-21") == lines([
+      "Recorded #1 onion at 0,0,2x4, 2093-05-01 to 2093-09-21 (it was 2093-05-01 to 2093-09-20).",
+      "Warning: #3 garlic at 0,2,2x2, 2096-09-20 to 2098-01-01, now goes against the advice:",
+      "  resting until 2096-09-21 after #1 onion at 0,0,2x4, 2093-05-01 to 2093-09-21",
+    ])
+  })
+}
+
+test "a later cure warns of what goes in today, and lists no other obstacle" with scenarios {
+  with_garden(() => {
+    _ = run("trouble wet 0,0,6x4 --on 2026-05-01 --years 1")
+    _ = run("cure 1 --on 2027-02-01")
+    _ = run("trouble sour west")
+    _ = run("plant currant west")
+    _ = run("plant pea middle --on 2027-02-28")
+    _ = run("plant pea east --on 2027-03-02")
+    expect run("cure 1 --on 2027-03-02") == lines([
+      "Recorded #1 wet (harms every family) at 0,0,6x4, 2026-05-01 to 2027-03-02 (it was 2026-05-01 to 2027-02-01).",
+      "Warning: #3 currant at 0,0,2x4, from 2027-03-01, now goes against the advice:",
+      "  troubled by #1 wet (harms every family) at 0,0,6x4, 2026-05-01 to 2027-03-02",
+    ])
+  })
+}
+
 test "a rest that outlasts the calendar never ends" with scenarios {
   with_garden(() => {
     _ = run("plant potato west --on 2026-05-10")

@@ -1,8 +1,12 @@
 // Compares the program with a slow model that keeps a diary for every square of a tiny plot, and
 // counts time in ticks, ten to a year. The model shares no geometry, dates or rules with the
 // program.
+import io
+import json
+import system { FakeDisk }
 import time { Date }
 import ./calendar { Span }
+import ./command_line { Command, TroubleOptions, When }
 import ./garden { Garden }
 import ./ground { Rect, Shape }
 import ./name { Name }
@@ -10,6 +14,7 @@ import ./ranking { Spot }
 import ./stay { Stay }
 import ./strawberries { NewRow }
 import ./troubles { Trouble }
+import ./commands
 
 const side = 5
 const for_ever = 1000
@@ -279,9 +284,19 @@ fn apply(edit garden: Garden, step: Step) {
 // A planting that's asked about.
 data Wish { plant: Plant, from: Int, until: Int }
 
+fn Model.keeps_out(self, entry: Entry, wish: Wish) -> Bool {
+  Wish { plant, from, until } = wish
+  is_relative = entry.what is :plant(other) and other.family == plant.family
+  matters =
+    entry.what is :plant(_) or (entry.what is :trouble(ailment) and ailment.harms(plant.family))
+  gap = max(from - entry.until, entry.from - until)
+  rest = @rests.get(plant.family) else panic("every family has a rest")
+  matters and gap < if is_relative { year * rest } else { 0 }
+}
+
 // How good the ground is for the planting, where lower is better. It's none if any square is unfit.
 fn Model.score(self, ground: [(Int, Int)], wish: Wish) -> (Int, Int)? {
-  Wish { plant, from, until } = wish
+  Wish { plant, from, .. } = wish
   var manured = 0, last_grown = -1
   for square in ground {
     diary = @diary(square)
@@ -290,12 +305,8 @@ fn Model.score(self, ground: [(Int, Int)], wish: Wish) -> (Int, Int)? {
     }
 
     for entry in diary {
+      if @keeps_out(entry, wish) { return none }
       is_relative = entry.what is :plant(other) and other.family == plant.family
-      matters =
-        entry.what is :plant(_) or (entry.what is :trouble(ailment) and ailment.harms(plant.family))
-      gap = max(from - entry.until, entry.from - until)
-      rest = @rests.get(plant.family) else panic("every family has a rest")
-      if matters and gap < if is_relative { year * rest } else { 0 } { return none }
       if is_relative and entry.from < from { last_grown = max(last_grown, entry.until) }
     }
   }
@@ -414,6 +425,70 @@ test "clearing harvests and leaves what the diaries say" (steps: List<Step>, pat
 
 test "clearing agrees with the diaries for each plant, in whatever month it went in" {
   expect_same_clearing([:plant(each(Plant.all), bed_one, each(0..year), none)], bed_one)
+}
+
+// The plantings from that day on which another entry keeps out, and didn't in the earlier model.
+fn Model.spoiled_since(self, earlier: Model, now: Int) -> List<Int> {
+  var numbers = Set<Int>()
+  for square, diary in @diaries {
+    for sown in diary.filter(entry => entry.from >= now) {
+      :plant(plant) = sown.what else continue
+      wish = Wish { plant, from: sown.from, until: sown.until }
+      known = earlier.diary(square).filter(entry => @keeps_out(entry, wish))
+      for entry in diary.filter(other => other.number != sown.number and @keeps_out(other, wish)) {
+        if not known.any(other => other.number == entry.number) { numbers.add(sown.number) }
+      }
+    }
+  }
+
+  numbers.keys().sorted()
+}
+
+// Each kind of news about that day, as a step and as it would be typed.
+fn news(ailment: Ailment, patch: Patch, number: Few, day: Tick) -> List<(Step, Command)> {
+  when = When { on: day_of(day) }
+  harms = ailment.trouble().families
+  options = TroubleOptions { on: when.on, harms, years: ailment.years, note: none }
+  [
+    (:trouble(ailment, patch, day), :trouble(Name(ailment.name), :area(patch.rect()), options)),
+    (:remove(number, day), :remove(number, when)),
+    (:cure(number, day), :cure(number, when)),
+    (:clear(patch, day), :clear(:area(patch.rect()), when)),
+  ]
+}
+
+fn warned_numbers(reply: Str) -> List<Int> {
+  reply.lines().filter_map(line => (try line.strip_prefix("Warning: #")).cut(' ').0.to_int())
+}
+
+data Sowing { plant: Plant, patch: Patch, from: Tick }
+type Sowings = List<Sowing> where it.size <= 4
+type Steps = List<Step> where it.size <= 6
+
+test "news warns of just the plantings to come that it turns against the advice" (
+  plant: Plant,
+  sowings: Sowings,
+  steps: Steps,
+  ailment: Ailment,
+  patch: Patch,
+  now: Ticks,
+) with Fs, Disk, FileInfo, FileControl = FakeDisk.new() {
+  // The first two records end at once, so that moving their ends often spoils something.
+  first: List<Step> = [:plant(plant, bed_one, 0, 1), :trouble(ailment, bed_one, 0), :cure(2, 1)]
+  planned = sowings.map(sowing => Step.plant(sowing.plant, sowing.patch, sowing.from, none))
+  (garden, model) = after_steps(first + planned + steps)
+  for day in 0..=69 by 3 {
+    for number in 1..=2 {
+      for (step, command) in news(ailment, patch, number, day) {
+        var expected = copy model
+        is_early = step is :remove(_, _) and plant.kind is :bush and day > now
+        if is_early or not expected.take_step(step) { continue }
+        io.save("garden.json", json.encode(garden))
+        reply = commands.run(command, "garden.json", day_of(now))
+        expect warned_numbers(reply) == expected.spoiled_since(model, now)
+      }
+    }
+  }
 }
 
 // The first August day with room for a row, from the year that starts at `due`. Everything that

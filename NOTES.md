@@ -20,6 +20,7 @@ None.
 14. Clearing never changes what's recorded on ground outside the place.
 15. Clearing the same place again, on the same day, changes nothing.
 16. Clearing never ends a wintering crop before 1 July of its season.
+17. Recording a trouble, a harvest or a cure never silently turns another planting, still to come, against the advice.
 
 ## Other rules
 - Lengths go to the centimetre, and a plot is at most 10 km on a side. Rectangles that only touch don't overlap.
@@ -32,6 +33,7 @@ None.
 - A rest that starts on 29 February ends on 1 March, unless that year has a leap day too.
 - A planting against the advice is recorded, with a warning. An overlap is refused.
 - Plantings can be recorded ahead. The advice keeps their ground free, and keeps relatives off it for a rest period before them.
+- `trouble`, `remove` and `cure` warn, in order of number, of each other planting that goes in today or later and that their record rules out now but didn't before, even if something else already ruled it out. The planting whose own harvest is moved gets no warning. If an edit has taken the family of such a planting on that ground out of the file's rests, the command is refused until `rest --new` puts it back.
 - A bush or a strawberry row can't be recorded as removed on a day that hasn't come.
 - A planting is removed whole, so record separately the bushes or rows that may be dug out separately.
 - `remove` and `cure` move a record's end to the day that `--on` gives, whether that's earlier or later, and a cure may be still to come. Without `--on` they refuse a record that ended before today, even if its end was only assumed.

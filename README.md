@@ -53,6 +53,11 @@ The gate bed has moved, but half of it is still on the old potato ground:
 
 Until you record its harvest, an annual is taken to hold its ground to the New Year after its season. Bushes and strawberries hold theirs until you remove them. Places that have rested are ranked by fresh manure, which some crops like and others dislike, and then by the longest rest. The built-in rest periods are only rules of thumb, so set your own.
 
+A planting can be recorded ahead. If `garden trouble`, `garden remove` or `garden cure` then turns it against the advice, the change is saved with a warning, and the planting stays as it is:
+
+    Warning: #1 cabbage at 0,0,2x2, 2027-05-10 to 2028-01-01, now goes against the advice:
+      troubled by #2 clubroot (harms brassica) at 0,0,2x4, 2026-08-01 to 2033-08-01
+
 `garden strawberries` gives each row's replacement the earliest August day with room, from the year that it's due, and records nothing. The oldest rows choose first, and a younger one is told if they've been promised all of its room. The schedule never counts on a standing row being dug out, even one that has its replacement. Recording the removal, with `garden remove`, frees the ground once it has rested.
 
 ## Planning a season

@@ -61,7 +61,8 @@ pub fn run(command: Command, path: Path, today: Date) -> Text {
       store.change(path, garden => plant(edit garden, crop, place, options, today))
     :remove(number, when) => store.change(path, garden => {
       was = garden.record(number)
-      report.new_end(was, garden.remove(number, when.on, today))
+      now = garden.remove(number, when.on, today)
+      report.new_end(was, now) + report.spoiled(garden, was, now, today)
     })
     :clear(place, when) => store.change(path, garden => {
       area = garden.locate(place)
@@ -77,7 +78,8 @@ pub fn run(command: Command, path: Path, today: Date) -> Text {
       store.change(path, garden => note_trouble(edit garden, name, place, options, today))
     :cure(number, when) => store.change(path, garden => {
       was = garden.record(number)
-      report.new_end(was, garden.cure(number, when.on, today))
+      now = garden.cure(number, when.on, today)
+      report.new_end(was, now) + report.spoiled(garden, was, now, today)
     })
     :strike(number) => store.change(path, garden => "Struck out {garden.strike(number)}.\n")
     :history(place) => {
@@ -232,5 +234,6 @@ fn note_trouble(
     years,
     options.note,
   )
-  "Recorded {record}.\n"
+
+  "Recorded {record}.\n" + report.spoiled(garden, none, record, today)
 }

@@ -5,7 +5,7 @@ import ./garden { Garden }
 import ./ground { Rect, Shape }
 import ./ranking { Spot }
 import ./record { Record }
-import ./rotation { Obstacle }
+import ./rotation { Obstacle, Spoiled }
 import ./season { Answer }
 import ./stay { Stay }
 import ./strawberries { Renewal, Setback }
@@ -90,6 +90,15 @@ pub fn warning(obstacles: [Obstacle]) -> Text {
   } else {
     obstacle_list("Warning: this goes against the advice:", obstacles)
   }
+}
+
+fn spoiled_lines(spoiled: Spoiled) -> Text {
+  obstacle_list("Warning: {spoiled.planting}, now goes against the advice:", [spoiled.obstacle])
+}
+
+// Warns of what a new or changed record does to the plantings still to come.
+pub fn spoiled(garden: Garden, was: Record?, now: Record, today: Date) -> Text {
+  rotation.newly_spoiled(garden, was, now, today).map(found => spoiled_lines(found)).join("")
 }
 
 pub fn verdict(garden: Garden, stay: Stay, area: Rect) -> Text {

@@ -98,6 +98,59 @@ pub fn obstacles(garden: Garden, stay: Stay, area: Rect) -> List<Obstacle> {
     .filter_map(record => objection(record, stay, rest).map(reason => Obstacle { record, reason }))
 }
 
+// A planting still to come, and what has turned it against the advice.
+pub data Spoiled { planting: Record, obstacle: Obstacle }
+
+// Whether the record rules out another planting, which goes in today or later.
+pub spec fn threatens(garden: Garden, record: Record, planting: Record, today: Date) -> Bool {
+  planting.number != record.number
+    and not planting.is_struck
+    and planting.span.from >= today
+    and planting.area.overlaps(record.area)
+    and Stay.recorded(planting) is some(stay)
+    and garden.rests.get(stay.crop.family) is some(rest)
+    and rules_out(record, stay, rest)
+}
+
+// The plantings to come that a record rules out now but didn't as it was, in order of number. For a
+// new record, `was` is none.
+pub fn newly_spoiled(garden: Garden, was: Record?, now: Record, today: Date) -> List<Spoiled> {
+  proved require if was is some(earlier) {
+    earlier.number == now.number and earlier.area == now.area
+  }
+
+  claim if succeeds {
+    every planting in garden.records {
+      (any spoiled in result { spoiled.planting == planting })
+        == (threatens(garden, now, planting, today)
+          and not (was is some(earlier) and threatens(garden, earlier, planting, today)))
+    }
+  }
+
+  claim if succeeds {
+    every spoiled in result {
+      garden.records.has(spoiled.planting) and spoiled.obstacle.record == now
+    }
+  }
+
+  var found = List<Spoiled>()
+  for planting in garden.records {
+    if planting.number == now.number or planting.is_struck or planting.span.from < today {
+      continue
+    }
+
+    if not planting.area.overlaps(now.area) { continue }
+    stay = Stay.recorded(planting) else continue
+    rest = garden.rest(stay.crop.family)
+    if was is some(earlier) and objection(earlier, stay, rest) is not none { continue }
+    if objection(now, stay, rest) is some(reason) {
+      found.push(Spoiled { planting, obstacle: Obstacle { record: now, reason } })
+    }
+  }
+
+  found
+}
+
 // The obstacle that's the last to go, counting the rest that a relative needs after it.
 pub fn most_lasting(obstacles: [Obstacle], family: Name, rest: Years) -> Obstacle? {
   obstacles.max_by(obstacle => {

@@ -2,6 +2,7 @@
 import time { Date }
 import ./calendar { Span }
 import ./crops { Crop, Habit }
+import ./record { Record }
 import ./refusal { Refusal }
 
 // A crop and its days in the ground, whether it's being recorded or only proposed.
@@ -23,6 +24,12 @@ pub fn Stay.new(crop: Crop, from: Date, until: Date?, today: Date) -> Stay {
   end = until else season_end(crop.habit, from)
   if not calendar.is_before(from, end) { fail Refusal.ends_too_soon(from) }
   Stay { crop, span: Span { from, until: end } }
+}
+
+// A planting's stay, just as it's on record.
+pub fn Stay.recorded(record: Record) -> Stay? {
+  :planting(crop) = record.event else return none
+  Stay { crop, span: record.span }
 }
 
 // The year whose season a planting belongs to. A bush or a strawberry row belongs to none.

@@ -106,6 +106,7 @@ Proved, for every garden:
 - No two plantings share ground on any day.
 - Every square centimetre of a recommended place is free for the crop's whole stay, is clear of troubles that harm it, and has had the gardener's full rest from its family. It also has time for that rest before any planting of the family that's recorded for later.
 - Every bed that meets those conditions is ranked. Given a size, so is every bed that has such a patch anywhere in it, running either way.
+- `trouble`, `remove` and `cure` find just the other plantings, from today on, that their record rules out now and didn't before. They turn no others against the advice, and `clear` turns none. That each one found is printed as a warning is only tested.
 - A bush or a strawberry row is given no end but one that the gardener records, on a day that has come. Adding or changing a crop never guesses whether it's a bush.
 - Every standing strawberry row is on the schedule once, oldest first. It counts as replaced just when a standing row was recorded with `--replaces` and its number. A row that's recorded ahead counts as standing.
 - A new row on the schedule is the old one's crop and size, lies in a bed, meets the conditions for a recommended place, and is never on another new row's ground. It goes in on an August day that hasn't passed, no earlier than the year that it's due.

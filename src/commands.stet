@@ -60,11 +60,15 @@ pub fn run(command: Command, path: Path, today: Date) -> Text {
     :plant(crop, place, options) =>
       store.change(path, garden => plant(edit garden, crop, place, options, today))
     :remove(number, when) => store.change(path, garden => {
+      claim if succeeds { finds_all_spoiled(old garden, garden, today) }
+
       was = garden.record(number)
       now = garden.remove(number, when.on, today)
       report.new_end(was, now) + report.spoiled(garden, was, now, today)
     })
     :clear(place, when) => store.change(path, garden => {
+      claim if succeeds { finds_all_spoiled(old garden, garden, today) }
+
       area = garden.locate(place)
       day = when.on else today
       harvested = garden.clear(area, day)
@@ -77,6 +81,8 @@ pub fn run(command: Command, path: Path, today: Date) -> Text {
     :trouble(name, place, options) =>
       store.change(path, garden => note_trouble(edit garden, name, place, options, today))
     :cure(number, when) => store.change(path, garden => {
+      claim if succeeds { finds_all_spoiled(old garden, garden, today) }
+
       was = garden.record(number)
       now = garden.cure(number, when.on, today)
       report.new_end(was, now) + report.spoiled(garden, was, now, today)
@@ -145,6 +151,23 @@ spec fn asks_for(command: Command, today: Date, before: Garden, was: Record, now
         and now.span.until == (when.on else today)
     }
     else => false
+  }
+}
+
+// Whether the planting is still to come, and some record rules it out that didn't before.
+spec fn is_turned(was: Garden, now: Garden, planting: Record, today: Date) -> Bool {
+  any i, record in now.records {
+    rotation.threatens(now, record, planting, today)
+      and not (i < was.records.size and rotation.threatens(was, was.records[i], planting, today))
+  }
+}
+
+// Whether every such planting has been found, to be warned of.
+spec fn finds_all_spoiled(was: Garden, now: Garden, today: Date) -> Bool {
+  every planting in now.records {
+    not is_turned(was, now, planting, today)
+      or (last rotation.newly_spoiled returned found
+        and any spoiled in found { spoiled.planting == planting })
   }
 }
 
@@ -218,6 +241,8 @@ fn note_trouble(
   options: TroubleOptions,
   today: Date,
 ) -> Text {
+  claim if succeeds { finds_all_spoiled(old garden, garden, today) }
+
   common = CommonTrouble.called(name)
   families = if options.harms.is_empty() and common is some(known) {
     known.families()

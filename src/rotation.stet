@@ -112,13 +112,20 @@ pub spec fn threatens(garden: Garden, record: Record, planting: Record, today: D
     and rules_out(record, stay, rest)
 }
 
+fn threat(garden: Garden, record: Record, planting: Record, today: Date) -> Reason? {
+  claim if succeeds {
+    (result is not none) == threatens(garden, record, planting, today)
+  }
+
+  if planting.number == record.number or planting.is_struck { return none }
+  if planting.span.from < today or not planting.area.overlaps(record.area) { return none }
+  stay = try Stay.recorded(planting)
+  objection(record, stay, garden.rest(stay.crop.family))
+}
+
 // The plantings to come that a record rules out now but didn't as it was, in order of number. For a
 // new record, `was` is none.
 pub fn newly_spoiled(garden: Garden, was: Record?, now: Record, today: Date) -> List<Spoiled> {
-  proved require if was is some(earlier) {
-    earlier.number == now.number and earlier.area == now.area
-  }
-
   claim if succeeds {
     every planting in garden.records {
       (any spoiled in result { spoiled.planting == planting })
@@ -135,17 +142,9 @@ pub fn newly_spoiled(garden: Garden, was: Record?, now: Record, today: Date) -> 
 
   var found = List<Spoiled>()
   for planting in garden.records {
-    if planting.number == now.number or planting.is_struck or planting.span.from < today {
-      continue
-    }
-
-    if not planting.area.overlaps(now.area) { continue }
-    stay = Stay.recorded(planting) else continue
-    rest = garden.rest(stay.crop.family)
-    if was is some(earlier) and objection(earlier, stay, rest) is not none { continue }
-    if objection(now, stay, rest) is some(reason) {
-      found.push(Spoiled { planting, obstacle: Obstacle { record: now, reason } })
-    }
+    reason = threat(garden, now, planting, today) else continue
+    if was is some(earlier) and threat(garden, earlier, planting, today) is not none { continue }
+    found.push(Spoiled { planting, obstacle: Obstacle { record: now, reason } })
   }
 
   found

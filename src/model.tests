@@ -444,15 +444,15 @@ fn Model.spoiled_since(self, earlier: Model, now: Int) -> List<Int> {
   numbers.keys().sorted()
 }
 
-// Each kind of news about that day, as a step and as it would be typed.
-fn news(ailment: Ailment, patch: Patch, number: Few, day: Tick) -> List<(Step, Command)> {
+// Each kind of news about that day, as a step and as a command. #1 is a planting and #2 a trouble.
+fn news(ailment: Ailment, patch: Patch, day: Tick) -> List<(Step, Command)> {
   when = When { on: day_of(day) }
   harms = ailment.trouble().families
   options = TroubleOptions { on: when.on, harms, years: ailment.years, note: none }
   [
     (:trouble(ailment, patch, day), :trouble(Name(ailment.name), :area(patch.rect()), options)),
-    (:remove(number, day), :remove(number, when)),
-    (:cure(number, day), :cure(number, when)),
+    (:remove(1, day), :remove(1, when)),
+    (:cure(2, day), :cure(2, when)),
     (:clear(patch, day), :clear(:area(patch.rect()), when)),
   ]
 }
@@ -471,23 +471,23 @@ test "news warns of just the plantings to come that it turns against the advice"
   steps: Steps,
   ailment: Ailment,
   patch: Patch,
+  day: Tick,
   now: Ticks,
 ) with Fs, Disk, FileInfo, FileControl = FakeDisk.new() {
   // The first two records end at once, so that moving their ends often spoils something.
   first: List<Step> = [:plant(plant, bed_one, 0, 1), :trouble(ailment, bed_one, 0), :cure(2, 1)]
   planned = sowings.map(sowing => Step.plant(sowing.plant, sowing.patch, sowing.from, none))
-  (garden, model) = after_steps(first + planned + steps)
-  for day in 0..=69 by 3 {
-    for number in 1..=2 {
-      for (step, command) in news(ailment, patch, number, day) {
-        var expected = copy model
-        is_early = step is :remove(_, _) and plant.kind is :bush and day > now
-        if is_early or not expected.take_step(step) { continue }
-        io.save("garden.json", json.encode(garden))
-        reply = commands.run(command, "garden.json", day_of(now))
-        expect warned_numbers(reply) == expected.spoiled_since(model, now)
-      }
-    }
+
+  // The day's harvest leaves this relative its whole rest, or just too little of it.
+  relative = Step.plant(plant, patch, min(day + 3 * year - each(0, 1), 69), none)
+  (garden, model) = after_steps(first + [relative] + planned + steps)
+  for (step, command) in news(ailment, patch, day) {
+    var expected = copy model
+    is_early = step is :remove(_, _) and plant.kind is :bush and day > now
+    if is_early or not expected.take_step(step) { continue }
+    io.save("garden.json", json.encode(garden))
+    reply = commands.run(command, "garden.json", day_of(now))
+    expect warned_numbers(reply) == expected.spoiled_since(model, now)
   }
 }
 

@@ -640,6 +640,32 @@ test "a row whose replacement is recorded doesn't get a second one" with scenari
   })
 }
 
+// Row #2 replaced #1, and was itself replaced by #3 and dug out while #1 still stood.
+const three_rows: List<Str> = [
+  "bed draw next 4,0,1x4",
+  "plant strawberry 0,0,1x4 --on 2015-08-01",
+  "plant strawberry 1,0,1x4 --on 2019-08-01 --replaces 1",
+  "plant strawberry 2,0,1x4 --on 2090-08-15 --replaces 2",
+  "remove 2 --on 2024-08-01",
+]
+
+test "a row is still replaced when the row between is dug out" with scenarios {
+  expect_schedule(three_rows, [
+    "#1 strawberry at 0,0,1x4, planted 2015-08-01, overdue since 2019:",
+    "  remove it once its replacement is in: #3 strawberry at 2,0,1x4, from 2090-08-15",
+    "#3 strawberry at 2,0,1x4, planted 2090-08-15, due in 2094:",
+    "  plant its replacement on 2094-08-01 in 'next', at 4,0,1x4",
+  ])
+}
+
+test "a plan doesn't warn about a row whose replacement was replaced" with scenarios {
+  expect_answer(three_rows, "plan currant", [
+    "Plan:",
+    "  1.  currant  next  4,0,1x4  from 2027-03-01  0% freshly manured",
+    "Warning: the replacement of #3 loses its place.",
+  ])
+}
+
 test "one wish follows another, and those with no place are told why" with scenarios {
   expect_answer(
     ["bed draw gate 0,0,2x4", "trouble blight 1,1,1x1 --on 2026-08-01"],

@@ -141,6 +141,26 @@ test "a replaced row's ground is only used once it's recorded as removed, and ha
   expect plans(garden, "2027-03-01") == "#2 2030-08-20 0,0,1x4"
 }
 
+test "the lowest standing descendant replaces a row, unless a row between is struck out" {
+  var garden = garden_with_spare_bed()
+  grow(edit garden, "strawberry", "10,0,1x4", "2015-08-01")
+  for (area, day, replaces) in [
+    ("11,0,1x4", "2016-08-01", 1),
+    ("12,0,1x4", "2017-08-01", 2),
+    ("13,0,1x4", "2025-08-01", 3),
+    ("14,0,1x4", "2024-08-01", 1),
+  ] {
+    _ = garden.plant(stay_of(garden, "strawberry", day), rect(area), none, replaces)
+  }
+
+  for number in [2, 3] { _ = garden.remove(number, none, date("2027-03-01")) }
+  expect plans(garden, "2027-03-01").starts_with("#1 by #4;")
+  _ = garden.strike(each(2, 3, 4))
+  expect plans(garden, "2027-03-01").starts_with("#1 by #5;")
+  _ = garden.remove(5, none, date("2027-03-01"))
+  expect plans(garden, "2027-03-01").starts_with("#1 2027-08-01 0,0,1x4")
+}
+
 test "a row that's sent nowhere gets a place once a bed is drawn for it" (
   planted: Date,
   today: Date,

@@ -35,6 +35,7 @@ type Reach = Int where 1 <= it <= 3
 type Tick = Int where 0 <= it <= 69
 type Ticks = Int where 0 <= it <= 18
 type Few = Int where 0 <= it <= 3
+type Number = Int where 0 <= it <= 5
 type Bed = one | two
 
 data Patch { x: Corner, y: Corner, wide: Reach, long: Reach }
@@ -67,11 +68,11 @@ table Ailment.harms(self, family: Str) -> Bool {
 
 type Step =
   | plant(Plant, Patch, from: Tick, lasts: Ticks?)
-  | plant_row(Patch, from: Tick, replaces: Few?)
+  | plant_row(Patch, from: Tick, replaces: Number?)
   | row_life(years: Reach)
-  | remove(number: Few, day: Tick)
+  | remove(number: Number, day: Tick)
   | clear(Patch, day: Tick)
-  | strike(number: Few)
+  | strike(number: Number)
   | manure(Patch, day: Tick)
   | trouble(Ailment, Patch, day: Tick)
   | cure(number: Few, day: Tick)
@@ -162,6 +163,20 @@ fn Model.standing_rows(self) -> List<Entry> {
   @patches.keys()
     .filter_map(number => @entry(number))
     .filter(entry => entry.what is :plant(:strawberry) and entry.until == for_ever)
+}
+
+// The standing row with the lowest number that descends from this one. A struck row has no entry.
+fn Model.replacement(self, old_number: Int) -> Int? {
+  var heirs = List<Int>()
+  for row in @standing_rows() {
+    var number = row.number
+    while @entry(number) is not none {
+      number = @replaced.get(number) else break
+      if number == old_number { heirs.push(row.number) }
+    }
+  }
+
+  heirs.min()
 }
 
 // The numbers of the plantings that are on any of the squares that day, in order.
@@ -552,9 +567,8 @@ test "the schedule agrees with trying every square in every August" (
     due = (row.from / year + model.row_life) * year
     size = (model.patches[row.number].wide, model.patches[row.number].long)
     expect renewals[at].due_year == day_of(due).year
-    if model.standing_rows().first_where(new => model.replaced.get(new.number) == row.number)
-        is some(new) {
-      expect plan is :recorded(record) and record.number == new.number
+    if model.replacement(row.number) is some(number) {
+      expect plan is :recorded(record) and record.number == number
     } else if planned.first_august(size, due, now) is some(wish) {
       :advised(new) = plan else panic("a row that has room was given none")
       planned.accept(new, size, wish)
@@ -563,5 +577,28 @@ test "the schedule agrees with trying every square in every August" (
     } else {
       expect plan is :nowhere
     }
+  }
+}
+
+type Fate = stands | removed | struck
+
+data Heir { parent: Few, fate: Fate }
+type Heirs = List<Heir> where it.size <= 4
+
+// Steps seldom build a line of rows, so here each row replaces one of the few before it.
+test "rows count as replaced just as their family tree says" (heirs: Heirs) {
+  var plantings: List<Step> = [:plant_row(Patch { x: 2, y: 2, wide: 1, long: 1 }, 0, none)]
+  var ends = List<Step>()
+  for at, heir in heirs {
+    patch = Patch { x: at % 3, y: at / 3, wide: 1, long: 1 }
+    plantings.push(:plant_row(patch, at + 1, max(at + 1 - heir.parent, 1)))
+    if heir.fate is :removed { ends.push(:remove(at + 2, today)) }
+    if heir.fate is :struck { ends.push(:strike(at + 2)) }
+  }
+
+  (garden, model) = after_steps(plantings + ends)
+  for renewal in strawberries.schedule(garden, day_of(today)) {
+    named: Int? = if renewal.plan is :recorded(new) { new.number } else { none }
+    expect named == model.replacement(renewal.row.number)
   }
 }

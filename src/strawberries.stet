@@ -204,13 +204,13 @@ pub fn schedule(garden: Garden, today: Date) -> List<Renewal> {
     }
   }
 
-  // A row is called replaced exactly when a standing row names it.
+  // A row is called replaced exactly when a standing row descends from it, and the lowest is named.
   claim if succeeds {
     every renewal in result {
       if renewal.plan is :recorded(new) {
-        garden.records.has(new) and is_standing(new) and new.replaces == renewal.row.number
+        is_first_heir(garden.records, new, renewal.row)
       } else {
-        not any new in garden.records { is_standing(new) and new.replaces == renewal.row.number }
+        not any new in garden.records { is_heir(garden.records, new, renewal.row) }
       }
     }
   }
@@ -308,6 +308,28 @@ spec fn is_standing(record: Record) -> Bool {
     and crop.habit is :strawberry
     and record.span.until is none
     and not record.is_struck
+}
+
+// Whether this is a row that replaces the old one, or replaces an earlier row that descends from it.
+spec fn descends_from(records: [Record], at: Int, old_row: Record) -> Bool {
+  if not (0 <= at < records.size) { return false }
+  record = records[at]
+  not record.is_struck
+    and record.event is :planting(crop)
+    and crop.habit is :strawberry
+    and record.replaces is some(parent)
+    and (parent == old_row.number
+      or (1 <= parent <= at and descends_from(records, parent - 1, old_row)))
+}
+
+spec fn is_heir(records: [Record], new: Record, old_row: Record) -> Bool {
+  is_standing(new) and descends_from(records, new.number - 1, old_row)
+}
+
+spec fn is_first_heir(records: [Record], new: Record, old_row: Record) -> Bool {
+  records.has(new) and is_heir(records, new, old_row) and every other in records {
+    other.number >= new.number or not is_heir(records, other, old_row)
+  }
 }
 
 spec fn is_promised(renewals: [Renewal], patch: Rect) -> Bool {

@@ -52,6 +52,7 @@ None.
 - A replacement goes in on the earliest August day on which some bed has a suitable patch that isn't promised to a row above it. That day is in the due year or a later one, and never before today. Ground that's ready on 31 August gets its row that day, and ground that's ready on 1 September waits for the next 1 August, whether a planting, a rest or a trouble held it up.
 - An earlier day beats a better place. The places that suit on that day are ranked as usual, with manure judged on that day.
 - The oldest rows choose first, and never give way so that a younger one fits. A row that gets no place, but would if nothing were promised to the rows above it, is told so. A recorded planting isn't a promise, and a row that only has to wait just gets its date and place.
+- A row is replaced if a standing row descends from it by `--replaces`, through any number of rows, removed or not. A struck row breaks the chain. Of several, the one with the lowest number is named.
 - The schedule never counts on a standing row being dug out, even one that has its replacement.
 - A plan's wishes choose in the order typed, whatever their dates. A wish's list is what `advise` would rank for it if the places already given were recorded, and it gets no place only if that list is empty.
 - To weigh a place, a wish supposes it given and goes through the later wishes in order, keeping each one that could have a different bed from those already kept. Only the beds' names count, even where beds overlap. Of two places, the better keeps the earliest wish on which they differ, and of equals the wish takes the highest on its list.

@@ -108,7 +108,7 @@ Proved, for every garden:
 - Every bed that meets those conditions is ranked. Given a size, so is every bed that has such a patch anywhere in it, running either way.
 - `trouble`, `remove` and `cure` find just the other plantings, from today on, that their record rules out now and didn't before. They turn no others against the advice, and `clear` turns none. That each one found is printed as a warning is only tested.
 - A bush or a strawberry row is given no end but one that the gardener records, on a day that has come. Adding or changing a crop never guesses whether it's a bush.
-- Every standing strawberry row is on the schedule once, oldest first. It counts as replaced just when a standing row was recorded with `--replaces` and its number. A row that's recorded ahead counts as standing.
+- Every standing strawberry row is on the schedule once, oldest first. It counts as replaced just when a standing row descends from it by `--replaces`, through any rows that weren't struck out, and the one with the lowest number is named. A row that's recorded ahead counts as standing.
 - A new row on the schedule is the old one's crop and size, lies in a bed, meets the conditions for a recommended place, and is never on another new row's ground. It goes in on an August day that hasn't passed, no earlier than the year that it's due.
 - A new row gets the first such day with room that the rows above it have left, and has no place only if there's no such day up to the year 9999.
 - A row with no place is given the true reason: the rows above were promised all its room, no bed will have room, or the calendar ends first.

@@ -28,10 +28,12 @@ pub spec fn Record.grows_at(self, x: Int, y: Int, day: Date) -> Bool {
 
 pub fn Record.is_planting(self) -> Bool { not @is_struck and @event is :planting(_) }
 
-// Whether this is a strawberry row that hasn't been removed.
-pub fn Record.is_standing_row(self) -> Bool {
-  not @is_struck and @span.until is none and @event is :planting(crop) and crop.habit is :strawberry
+pub fn Record.is_row(self) -> Bool {
+  not @is_struck and @event is :planting(crop) and crop.habit is :strawberry
 }
+
+// Whether this is a strawberry row that hasn't been removed.
+pub fn Record.is_standing_row(self) -> Bool { @is_row() and @span.until is none }
 
 pub fn Record.clashes_with(self, other: Record) -> Bool {
   claim result

@@ -162,8 +162,32 @@ fn first_new_row(garden: Garden, crop: Crop, shape: Shape, due_year: Int, today:
   new_row_in(garden, crop, shape, soon_enough, today)
 }
 
+// The standing row with the lowest number that descends from this one, through any removed rows.
 fn replacement_of(garden: Garden, row: Record) -> Record? {
-  garden.records.first_where(record => record.is_standing_row() and record.replaces == row.number)
+  claim if result is some(new) {
+    is_first_heir(garden.records, new, row)
+  } else {
+    not any new in garden.records { is_heir(garden.records, new, row) }
+  }
+
+  // A row is recorded after the one that it replaces, so one pass finds the whole line.
+  var line = Set.of([row.number])
+  for at, record in garden.records {
+    invariant every number: Int {
+      line.has(number)
+        == (number == row.number
+          or (1 <= number <= at and descends_from(garden.records, number - 1, row)))
+    }
+
+    invariant every earlier in garden.records[..at] { not is_heir(garden.records, earlier, row) }
+
+    if record.is_row() and record.replaces is some(parent) and line.has(parent) {
+      if record.is_standing_row() { return record }
+      line.add(record.number)
+    }
+  }
+
+  none
 }
 
 // A plan for every standing row. The oldest rows choose first.
@@ -229,6 +253,10 @@ pub fn schedule(garden: Garden, today: Date) -> List<Renewal> {
   // Each new row is planted in a copy of the garden, which keeps the later ones off its ground.
   var planned = copy garden, renewals = List<Renewal>()
   rows = garden.records.filter(record => record.is_standing_row()).sorted_by(row => row.span.from)
+  prove every i in 0..rows.size {
+    every j in 0..i { rows[j].number != rows[i].number }
+  }
+
   for at, row in rows {
     invariant renewals.size == at and every i in 0..at { renewals[i].row == rows[i] }
 
@@ -310,8 +338,11 @@ spec fn is_standing(record: Record) -> Bool {
     and not record.is_struck
 }
 
-// Whether this is a row that replaces the old one, or replaces an earlier row that descends from it.
+// Whether this is a row that replaces the old one, or replaces an earlier row that descends from
+// it.
 spec fn descends_from(records: [Record], at: Int, old_row: Record) -> Bool {
+  decreases at
+
   if not (0 <= at < records.size) { return false }
   record = records[at]
   not record.is_struck

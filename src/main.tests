@@ -1107,6 +1107,78 @@ test "a file that was edited to break a rule is refused, and left as it is" with
   })
 }
 
+// Saves the edited file. Every command that reads it has to refuse it, and leave it as it is.
+fn expect_unreadable(edited: Str, reason: Str) {
+  write_file("garden.json", edited)
+  for command in [
+    "resize 30x30",
+    "bed draw a 0,0,1x1",
+    "bed rename west gate",
+    "bed erase west",
+    "beds",
+    "crop pea legume",
+    "rest rose 2",
+    "crops",
+    "plant dill 9,9,1x1",
+    "remove 1 --on 2026-09-01",
+    "clear west",
+    "manure west",
+    "trouble wet west",
+    "cure 1",
+    "strike 1",
+    "history",
+    "check tomato west",
+    "advise potato",
+    "plan pea",
+    "plan pea --record",
+    "strawberries",
+    "row-life 3",
+  ] {
+    outcome = run_command(command)
+    expect outcome == CommandResult { exit_code: 3, stderr: outcome.stderr }
+    expect outcome.stderr.contains(reason)
+    expect read_file("garden.json") == edited
+  }
+}
+
+// Makes the edit in the file's records, and not in its list of crops.
+fn with_records_edited(was: Str, now: Str) -> Text {
+  saved = read_file("garden.json") else panic("the garden was saved")
+  (settings, some(records)) = saved.cut_text(`"records"`) else panic("the file has records")
+  expect records.contains(was)
+  "{settings}\"records\"{records.replace(was, now)}"
+}
+
+test "a file whose plantings disagree with its crops is refused, naming the first" with scenarios {
+  (was, now, reason) = each(
+    (`"pea"`, `"potato"`, "#2 potato"),
+    (`"pea"`, `"peas"`, "#2 peas"),
+    (`"legume"`, `"grass"`, "#2 pea"),
+    (`"annual"`, `"winter"`, "#2 pea"),
+  )
+
+  with_garden(() => {
+    _ = run("plant pea west --on 2025-05-10")
+    _ = run("strike 1")
+    _ = run("plant pea west --on 2026-05-10")
+    _ = run("plant pea east --on 2024-05-10")
+    expect_unreadable(with_records_edited(was, now), reason)
+  })
+}
+
+test "a struck record or a taste for manure may disagree with the crops" with scenarios {
+  with_garden(() => {
+    _ = run("plant pea west --on 2026-05-10")
+    _ = run("plant dill east --on 2026-05-10")
+    _ = run("strike 2")
+    _ = run("crop pea legume --manure likes")
+    _ = run("crop dill rose --habit perennial")
+    history = run("history")
+    write_file("garden.json", with_records_edited(`"dill"`, `"fennel"`))
+    expect run("history") == history
+  })
+}
+
 table Concurrent | arguments: Str {
   draw           | "bed draw west 0,5,2x4"
   rename         | "bed rename west gate"

@@ -58,6 +58,20 @@ pub spec fn Garden.remembers(self, earlier: Garden) -> Bool {
   }
 }
 
+// Whether the crop that goes by this one's name has the same family and habit.
+pub spec fn Garden.knows(self, crop: Crop) -> Bool {
+  @crops.first_where(known => known.name == crop.name) is some(listed)
+    and listed.family == crop.family
+    and listed.habit == crop.habit
+}
+
+// Whether the history and the advice mean the same plant by each name.
+pub spec fn Garden.knows_its_plantings(self) -> Bool {
+  every record in @records {
+    if not record.is_struck and record.event is :planting(crop) { @knows(crop) }
+  }
+}
+
 pub fn Garden.new(plot: Shape) -> Garden {
   Garden { plot, beds: Map(), rests: crops.usual_rests(), crops: crops.common_crops() }
 }

@@ -18,6 +18,8 @@ pub Problem is Shown {
 fn encode(garden: Garden) -> List<u8> { concat([json.pretty(json.encode(garden)), "\n"]) }
 
 fn decode(saved: [u8]) -> Garden {
+  claim if succeeds { result.knows_its_plantings() }
+
   json.decode_saved<Garden>(saved) catch e { fail Problem.damaged(e) }
 }
 

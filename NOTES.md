@@ -42,6 +42,7 @@ None.
 - `clear` lists what it harvested, and then each planting that still holds any of the place on that day, both in order of number. Having nothing to clear isn't a refusal.
 - A record that's struck out stays in the file and keeps its number, but isn't shown or counted.
 - A changed rest period applies to all of the history. A crop's family and habit can't change while it's on record.
+- A file is refused if a planting's crop isn't in its list of crops, or has another family or habit there, and the lowest such number is named. Struck records and tastes for manure don't count. If an edit lists a name twice, the first counts, as it does for every command.
 - Only beds, and patches inside them, are ranked. Any rectangle on the plot can still be checked or planted.
 - A trouble rules ground out for the families that it harms. Manure only changes the order of the places.
 - Manure is fresh for a year from the day that it's spread. Ranking goes by the whole percent of a place that's under it, and a full tie goes by the bed's name.

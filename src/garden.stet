@@ -147,6 +147,17 @@ pub fn Garden.crop(self, name: Name) -> Crop {
   @crops.first_where(crop => crop.name == name) else fail Refusal.no_crop(name)
 }
 
+// The first planting whose crop isn't on the list, or has another family or habit there.
+pub fn Garden.first_stray_planting(self) -> Record? {
+  claim (result is none) == @knows_its_plantings()
+
+  @records.first_where(record => {
+    :planting(crop) = record.event else return false
+    listed = @crops.first_where(known => known.name == crop.name)
+    not record.is_struck and not (listed?.family == crop.family and listed?.habit == crop.habit)
+  })
+}
+
 // Adds a crop, or replaces the one with its name. Once it has been planted, a new family or habit
 // would set the advice at odds with its history.
 pub fn Garden.define_crop(edit self, crop: Crop) {

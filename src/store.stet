@@ -2,8 +2,9 @@
 import io
 import json
 import ./garden { Garden }
+import ./record { Record }
 
-pub type Problem = missing | exists | damaged(json.Error)
+pub type Problem = missing | exists | damaged(json.Error) | stray_planting(Record)
 
 pub Problem is Shown {
   fn text(self) -> Text {
@@ -11,6 +12,8 @@ pub Problem is Shown {
       :missing => "there's no garden here yet: start one with `garden init`, or name its --file"
       :exists => "the garden's file already exists, and was left as it is"
       :damaged(e) => "the garden's file can't be understood, and was left as it is: {e}"
+      :stray_planting(record) => "the garden's file can't be understood, and was left as it is: "
+        + "{record.title()} isn't in its list of crops, or has another family or habit there"
     }
   }
 }
@@ -20,7 +23,9 @@ fn encode(garden: Garden) -> List<u8> { concat([json.pretty(json.encode(garden))
 fn decode(saved: [u8]) -> Garden {
   claim if succeeds { result.knows_its_plantings() }
 
-  json.decode_saved<Garden>(saved) catch e { fail Problem.damaged(e) }
+  garden = json.decode_saved<Garden>(saved) catch e { fail Problem.damaged(e) }
+  if garden.first_stray_planting() is some(record) { fail Problem.stray_planting(record) }
+  garden
 }
 
 pub fn create(path: Path, garden: Garden) {

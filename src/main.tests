@@ -1179,6 +1179,17 @@ test "a struck record or a taste for manure may disagree with the crops" with sc
   })
 }
 
+test "a file that has lost its records is refused, but an empty list is fine" with scenarios {
+  with_garden(() => {
+    _ = run("plant currant west --on 2020-09-20")
+    saved = read_file("garden.json") else panic("the garden was saved")
+    settings = saved.cut_text(",\n  \"records\"").0
+    expect_unreadable(settings + each("}", `, "records": null}`), "records")
+    write_file("garden.json", settings + `, "records": []}`)
+    expect run("history") == "Nothing is recorded at 0,0,20x30.\n"
+  })
+}
+
 table Concurrent | arguments: Str {
   draw           | "bed draw west 0,5,2x4"
   rename         | "bed rename west gate"

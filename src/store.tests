@@ -1,7 +1,9 @@
 import time { Date }
+import ./calendar { Span }
 import ./crops { Crop }
 import ./ground { Rect, Shape }
 import ./name { Name }
+import ./samples { empty_garden, grow, rect, today }
 import ./stay { Stay }
 import ./troubles { Trouble }
 
@@ -32,4 +34,50 @@ test "whatever can be recorded reads back from the file" (
   expect loaded.beds == garden.beds
     and loaded.rests == garden.rests
     and loaded.crops == garden.crops
+}
+
+// Each way for the value to lose one named entry, at any depth.
+fn with_an_entry_lost(tree: json.Tree) -> List<json.Tree> {
+  var results = List<json.Tree>()
+  if tree is :object(fields) {
+    for at, name in fields.names {
+      var without = copy tree
+      _ = without.remove(name)
+      results.push(without)
+      for part in with_an_entry_lost(fields.values[at]) {
+        var changed = copy tree
+        _ = changed.put(name, part)
+        results.push(changed)
+      }
+    }
+  } else if tree is :list(items) {
+    for at, item in items {
+      for part in with_an_entry_lost(item) {
+        var changed = copy items
+        changed[at] = part
+        results.push(:list(changed))
+      }
+    }
+  }
+
+  results
+}
+
+test "a file that loses any one entry is refused, or still has all of the soil's history" {
+  var garden = empty_garden()
+  grow(edit garden, "currant", "0,0,1x1", "2020-09-20")
+  grow(edit garden, "pea", "1,0,1x1", "2026-05-10")
+  _ = garden.spread_manure(rect("0,0,2x2"), today())
+  wilt = Trouble { name: Name("wilt"), families: [Name("rose")] }
+  _ = garden.note_trouble(wilt, rect("0,0,2x2"), today(), 5)
+
+  for edited in with_an_entry_lost(json.decode<json.Tree>(encode(garden))) {
+    loaded = decode(edited.json()) catch _ { continue }
+    expect loaded.records.size == garden.records.size
+    for at, was in garden.records {
+      // A record that loses its end only holds its ground for longer.
+      now = loaded.records[at]
+      expect now == was or now == Record { ..was, span: Span { ..was.span, until: none } }
+    }
+  }
 }

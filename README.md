@@ -131,4 +131,4 @@ Only tested:
 - The built-in crops, rest periods and troubles, against a second list. That catches a slip, but doesn't show that they're good gardening.
 - Reading the command line, what each option does, which obstacle is named for a bed, printing the answers, and saving. That includes reading the file back, crashes, power cuts, a failing disk, several commands at once, and a garden of 12,000 records.
 
-Checked on every run: a file that can't be read as a garden, or was edited to hold overlapping plantings, is refused and left as it is. So is one in which a planting's crop isn't in the list of crops, or has another family or habit there. To correct a record's crop, `strike` it and `plant` it again. An edit that leaves a valid garden isn't noticed, even if it deletes the last records, or all of them.
+Checked on every run: a file that can't be read as a garden, has lost its `"records"` entry, or was edited to hold overlapping plantings, is refused and left as it is. So is one in which a planting's crop isn't in the list of crops, or has another family or habit there. To correct a record's crop, `strike` it and `plant` it again. An edit that leaves a valid garden isn't noticed, even if it deletes the last records, or empties their list.

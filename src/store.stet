@@ -1,6 +1,6 @@
 // Keeps the garden in one JSON file. A save replaces the whole file or leaves it as it was.
 import io
-import json
+import json { Json }
 import ./garden { Garden }
 import ./record { Record }
 
@@ -18,12 +18,22 @@ pub Problem is Shown {
   }
 }
 
+// A Garden's records default to none, and a saved type's default can't be taken away. So a garden
+// with none is also read as this, to tell empty ground from a file that has lost the entry.
+data Required { records: List<Record> }
+
+Required is Json
+
 fn encode(garden: Garden) -> List<u8> { concat([json.pretty(json.encode(garden)), "\n"]) }
 
 fn decode(saved: [u8]) -> Garden {
   claim if succeeds { result.knows_its_plantings() }
 
   garden = json.decode_saved<Garden>(saved) catch e { fail Problem.damaged(e) }
+  if garden.records.is_empty() {
+    _ = json.decode<Required>(saved) catch e { fail Problem.damaged(e) }
+  }
+
   if garden.first_stray_planting() is some(record) { fail Problem.stray_planting(record) }
   garden
 }

@@ -21,6 +21,7 @@ None.
 15. Clearing the same place again, on the same day, changes nothing.
 16. Clearing never ends a wintering crop before 1 July of its season.
 17. Recording a trouble, a harvest or a cure never silently turns another planting, still to come, against the advice.
+18. Every file that the program has written, now or before, still opens.
 
 ## Other rules
 - Lengths go to the centimetre, and a plot is at most 10 km on a side. Rectangles that only touch don't overlap.

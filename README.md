@@ -102,6 +102,7 @@ Proved, for every garden:
 - Clearing never ends an annual that went in from October on, or a winter crop that went in from August on, before 1 July of the next year.
 - Clearing changes nothing but plantings' ends, and never makes one later. It never changes a bush, a strawberry row, or a record with any ground outside the place. Clearing the same place again, on the same day, changes nothing.
 - No command drops a record from the garden that it saves, or changes what a record is of, its ground, its first day or its note.
+- In every garden that's read or saved, each planting that isn't struck out has the family and habit of its crop in the list. No garden is refused for that reason unless it breaks this rule, so no command saves one that would be.
 - A place's history has every record that shares any ground with it, apart from those that were struck out.
 - No two plantings share ground on any day.
 - Every square centimetre of a recommended place is free for the crop's whole stay, is clear of troubles that harm it, and has had the gardener's full rest from its family. It also has time for that rest before any planting of the family that's recorded for later.

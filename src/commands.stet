@@ -29,6 +29,9 @@ pub fn run(command: Command, path: Path, today: Date) -> Text {
     command is :init(_) or (last store.decode returned was and obeys(command, today, was, now))
   }
 
+  // Nothing is saved that would then be refused for disagreeing with its list of crops.
+  claim before store.encode(now) { now.knows_its_plantings() }
+
   // A plan is only saved if that's asked for, and it's the plan that was laid out for printing.
   claim if command is :plan(_, options) and not options.record { store.encode never called }
   claim before season.carry_out(_, answers) { last report.plan(_, answers, _) returned _ }
@@ -218,6 +221,8 @@ fn plant(
   options: PlantOptions,
   today: Date,
 ) -> Text {
+  claim if succeeds and (old garden).knows_its_plantings() { garden.knows_its_plantings() }
+
   stay = Stay(garden.crop(crop), options.on else today, options.until, today)
   area = garden.locate(place)
   obstacles = rotation.obstacles(garden, stay, area)
@@ -226,6 +231,10 @@ fn plant(
 }
 
 fn plan(garden: Garden, wishes: [Wish], on: Date?, today: Date) -> List<Answer> {
+  claim if succeeds {
+    every answer in result { garden.knows(answer.stay.crop) }
+  }
+
   requests = wishes.map(wish => Request {
     stay: Stay(garden.crop(wish.crop), wish.from else on else today, wish.until, today),
     shape: wish.size,

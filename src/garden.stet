@@ -161,6 +161,8 @@ pub fn Garden.first_stray_planting(self) -> Record? {
 // Adds a crop, or replaces the one with its name. Once it has been planted, a new family or habit
 // would set the advice at odds with its history.
 pub fn Garden.define_crop(edit self, crop: Crop) {
+  claim if succeeds and (old self).knows_its_plantings() { @knows_its_plantings() }
+
   _ = @rest(crop.family)
   for record in @records {
     if record.is_planting() and record.event is :planting(planted) and planted.name == crop.name {

@@ -381,6 +381,8 @@ pub fn carry_out(edit garden: Garden, answers: [Answer]) -> List<Record> {
       and garden.records == old garden.records + result
   }
 
+  claim identical(garden.crops, old garden.crops)
+
   if answers.first_where(answer => answer.outcome is not :given(_)) is some(unplaced) {
     fail Refusal.no_place(unplaced.stay.crop.name)
   }

@@ -81,3 +81,16 @@ test "a file that loses any one entry is refused, or still has all of the soil's
     }
   }
 }
+
+// This is how the first release wrote a garden, but with a shorter list of crops.
+const first_release_file = """
+  \{"plot":"20x30","beds":\{"gate":"0,0,2x4"},"rests":\{"legume":3},
+  "crops":[\{"name":"pea","family":"legume","habit":"annual","manure":"likes"}],
+  "row_life":4,"records":[\{"number":1,
+  "event":\{"planting":\{"name":"pea","family":"legume","habit":"annual","manure":"dislikes"}},
+  "area":"0,0,2x4","span":\{"from":"2026-05-10","until":"2027-01-01"},"is_struck":false}]}
+  """
+
+test "a file from the first release still opens" {
+  expect "{decode(first_release_file).records[0]}" == "#1 pea at 0,0,2x4, 2026-05-10 to 2027-01-01"
+}

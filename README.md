@@ -102,12 +102,12 @@ Proved, for every garden:
 - Clearing never ends an annual that went in from October on, or a winter crop that went in from August on, before 1 July of the next year.
 - Clearing changes nothing but plantings' ends, and never makes one later. It never changes a bush, a strawberry row, or a record with any ground outside the place. Clearing the same place again, on the same day, changes nothing.
 - No command drops a record from the garden that it saves, or changes what a record is of, its ground, its first day or its note.
-- In every garden that's read or saved, each planting that isn't struck out has the family and habit of its crop in the list. No garden is refused for that reason unless it breaks this rule, so no command saves one that would be.
+- In every garden that's read or saved, each planting that isn't struck out has the family and habit of its crop in the list. So no command saves a file that would be refused for disagreeing with its crops.
 - A place's history has every record that shares any ground with it, apart from those that were struck out.
 - No two plantings share ground on any day.
 - Every square centimetre of a recommended place is free for the crop's whole stay, is clear of troubles that harm it, and has had the gardener's full rest from its family. It also has time for that rest before any planting of the family that's recorded for later.
 - Every bed that meets those conditions is ranked. Given a size, so is every bed that has such a patch anywhere in it, running either way.
-- `trouble`, `remove` and `cure` find just the other plantings, from today on, that their record rules out now and didn't before. They turn no others against the advice, and `clear` turns none. That each one found is printed as a warning is only tested.
+- `trouble`, `remove` and `cure` find just the other plantings, from today on, that their record rules out now and didn't before. They turn no others against the advice, and `clear` turns none. That each one found is printed as a warning, in order of number, is only tested.
 - A bush or a strawberry row is given no end but one that the gardener records, on a day that has come. Adding or changing a crop never guesses whether it's a bush.
 - Every standing strawberry row is on the schedule once, oldest first. It counts as replaced just when a standing row descends from it by `--replaces`, through any rows that weren't struck out, and the one with the lowest number is named. A row that's recorded ahead counts as standing.
 - A new row on the schedule is the old one's crop and size, lies in a bed, meets the conditions for a recommended place, and is never on another new row's ground. It goes in on an August day that hasn't passed, no earlier than the year that it's due.

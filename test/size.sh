@@ -71,3 +71,28 @@ prints 'plant its replacement' strawberries
 prints 'Recorded #12043' trouble wet 0,0,50x55 --on 2026-05-01
 prints 'promised to the rows above' strawberries
 [ "$(grep -c 'promised to the rows above' out)" -eq 30 ]
+
+# A line of 3,000 rows to come, each replacing the one before. Only the first and last two stand.
+rm garden.json
+"$PROGRAM" init 60x60 > /dev/null
+sed '/"records"/,$d' garden.json > settings
+awk 'BEGIN {
+  print "\"records\":["
+  for (at = 0; at < 3000; at++) {
+    printf "%s{\"number\":%d,\"event\":{\"planting\":{\"name\":\"strawberry\",", at ? "," : "", at + 1
+    printf "\"family\":\"rose\",\"habit\":\"strawberry\",\"manure\":\"ignores\"}},"
+    printf "\"area\":\"%d,%d,1x1\",\"span\":{\"from\":\"%d-08-01\"", at % 60, int(at / 60), 3000 + at
+    if (at > 0 && at < 2998) printf ",\"until\":\"%d-08-01\"", 3002 + at
+    printf "}%s}\n", at ? ",\"replaces\":" at : ""
+  }
+  print "]}"
+}' > records
+cat settings records > garden.json
+
+prints 'replacement is in: #2999 strawberry' strawberries
+prints 'Recorded #3001' trouble wet 0,0,60x60 --on 2026-05-01
+[ "$(grep -c '^Warning' out)" -eq 3000 ]
+prints 'Recorded #3001' cure 3001 --on 3100-08-01
+[ "$(grep -c '^Warning' out)" -eq 0 ]
+prints 'Warning: #101 ' cure 3001 --on 9000-08-01
+[ "$(grep -c '^Warning' out)" -eq 2900 ]

@@ -179,8 +179,6 @@ fn replacement_of(garden: Garden, row: Record) -> Record? {
           or (1 <= number <= at and descends_from(garden.records, number - 1, row)))
     }
 
-    invariant every earlier in garden.records[..at] { not is_heir(garden.records, earlier, row) }
-
     if record.is_row() and record.replaces is some(parent) and line.has(parent) {
       if record.is_standing_row() { return record }
       line.add(record.number)

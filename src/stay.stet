@@ -28,6 +28,11 @@ pub fn Stay.new(crop: Crop, from: Date, until: Date?, today: Date) -> Stay {
 
 // A planting's stay, just as it's on record.
 pub fn Stay.recorded(record: Record) -> Stay? {
+  claim (result is not none) == (record.event is :planting(_))
+  claim if result is some(stay) {
+    record.event == :planting(stay.crop) and stay.span == record.span
+  }
+
   :planting(crop) = record.event else return none
   Stay { crop, span: record.span }
 }

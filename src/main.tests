@@ -11,25 +11,53 @@ fn run(arguments: Str) -> Text {
   outcome.stdout
 }
 
-// Runs a command that has to be refused and change nothing, and returns the reason.
-fn refusal(arguments: Str) -> Text {
+// Runs a command that has to exit with this code, print no answer and leave the file as it is.
+// Returns its complaint.
+fn failure(arguments: Str, exit_code: u8) -> Text {
   saved = read_file("garden.json")
   outcome = run_command(arguments)
-  expect outcome == CommandResult { exit_code: 1, stderr: outcome.stderr }
+  expect outcome == CommandResult { exit_code, stderr: outcome.stderr }
   expect read_file("garden.json") == saved
   outcome.stderr.trim_prefix("garden: ").trim_suffix("\n")
 }
 
+// Runs a command that has to be refused, and returns the reason.
+fn refusal(arguments: Str) -> Text { failure(arguments, 1) }
+
+fn expect_mistyped(arguments: Str) { _ = failure(arguments, 2) }
+
+// Runs a command that has to fail because of the garden's file, and returns the reason.
+fn file_problem(arguments: Str) -> Text { failure(arguments, 3) }
+
 fn lines(texts: [Str]) -> Text { texts.join("\n") + "\n" }
+
+fn with_no_garden(scene: fn()) { scenarios.run(main, autostart: false, scene) }
+
+// Starts on a plot of 20x30 metres, with no beds.
+fn with_empty_plot(scene: fn()) {
+  with_no_garden(() => {
+    _ = run("init 20x30")
+    scene()
+  })
+}
 
 // Starts with three beds side by side.
 fn with_garden(scene: fn()) {
-  scenarios.run(main, autostart: false, () => {
-    _ = run("init 20x30")
+  with_empty_plot(() => {
     _ = run("bed draw west 0,0,2x4")
     _ = run("bed draw middle 2,0,2x4")
     _ = run("bed draw east 4,0,2x4")
     scene()
+  })
+}
+
+// Runs the commands on an empty plot. Then the question has to print these lines, and save nothing.
+fn expect_answer(commands: [Str], question: Str, expected: [Str]) {
+  with_empty_plot(() => {
+    for command in commands { _ = run(command) }
+    saved = read_file("garden.json")
+    expect run(question) == lines(expected)
+    expect read_file("garden.json") == saved
   })
 }
 
@@ -53,7 +81,7 @@ test "a bed has to be on the plot, and have a name of its own" with scenarios {
     expect refusal("resize 5x30") == "the bed 'east' would be outside the plot"
     expect run("resize 21x30") == "The plot is now 21x30 metres.\n"
     expect run("bed draw far 19,0,1.01x1") == "Drew 'far' at 19,0,1.01x1.\n"
-    expect run_command("bed draw far 1,2,3").exit_code == 2
+    expect_mistyped("bed draw far 1,2,3")
   })
 }
 
@@ -79,7 +107,7 @@ test "the gardener sets rest periods, and adds families and crops" with scenario
       lines(["buckwheat: rests 1 year", "  rhubarb  perennial  likes fresh manure"]) + "carrot:"
     )
 
-    expect run_command("rest nightshade -1").exit_code == 2
+    expect_mistyped("rest nightshade -1")
   })
 }
 
@@ -89,7 +117,7 @@ test "a planting is dated today, and can't overlap another" with scenarios {
     expect refusal("plant pea 1,1,3x1 --on 2027-06-01")
       == "that ground is taken by #1 potato at 0,0,2x4, 2027-03-01 to 2028-01-01"
     expect refusal("plant potatoes east").starts_with("there's no crop called 'potatoes'")
-    expect run_command("plant pea east --on 2027-02-29").exit_code == 2
+    expect_mistyped("plant pea east --on 2027-02-29")
   })
 }
 
@@ -470,19 +498,7 @@ test "the schedule follows the gardener's row life" with scenarios {
 
     expect run("row-life 7") == "A strawberry row is now kept for 7 years.\n"
     expect run("strawberries").contains("due in 2028:\n  plant its replacement on 2028-08-01")
-    expect run_command("row-life 0").exit_code == 2
-  })
-}
-
-// Runs the commands on a plot with no beds. Then the question has to print these lines, and save
-// nothing.
-fn expect_answer(commands: [Str], question: Str, expected: [Str]) {
-  scenarios.run(main, autostart: false, () => {
-    _ = run("init 20x30")
-    for command in commands { _ = run(command) }
-    saved = read_file("garden.json")
-    expect run(question) == lines(expected)
-    expect read_file("garden.json") == saved
+    expect_mistyped("row-life 0")
   })
 }
 
@@ -836,15 +852,13 @@ test "a wish is refused as advise would refuse it, unless it's mistyped" with sc
     expect refusal("plan currant,2026-05-10,2027-03-02")
       == refusal("advise currant --on 2026-05-10 --until 2027-03-02")
     for command in ["plan", "plan pea radish,2027-04-20,1x2 --on 2027-05-10", "plan peas pea,"] {
-      outcome = run_command(command)
-      expect outcome == CommandResult { exit_code: 2, stderr: outcome.stderr }
+      expect_mistyped(command)
     }
   })
 }
 
 test "a plan is recorded as it's printed, in the order typed" with scenarios {
-  scenarios.run(main, autostart: false, () => {
-    _ = run("init 20x30")
+  with_empty_plot(() => {
     _ = run("bed draw field 0,0,4x4")
     _ = run("bed draw strip 5,0,1x4")
     _ = run("bed draw yard 7,0,1x1")
@@ -886,8 +900,7 @@ test "a recorded plan keeps its warnings, and the records follow them" with scen
 }
 
 test "a plan that leaves a wish out isn't recorded, and the first such is named" with scenarios {
-  scenarios.run(main, autostart: false, () => {
-    _ = run("init 20x30")
+  with_empty_plot(() => {
     _ = run("bed draw gate 0,0,2x4")
     _ = run("trouble blight 1,1,1x1 --on 2026-08-01")
     expect refusal(
@@ -1051,8 +1064,7 @@ test "a place to clear is refused as one to manure would be" with scenarios {
       == "there's no bed called 'shed' (see `garden beds`)"
     expect refusal("clear 0,0,20.01x4 --on 2026-09-20") == refusal("manure 0,0,20.01x4")
     for command in ["clear", "clear 1,2,3", "clear west --on 2026-09-31"] {
-      outcome = run_command(command)
-      expect outcome == CommandResult { exit_code: 2, stderr: outcome.stderr }
+      expect_mistyped(command)
     }
   })
 }
@@ -1070,17 +1082,15 @@ test "a record holds the plot and its crop as they are" with scenarios {
 test "a missing, existing or damaged file is never replaced" with scenarios {
   with_garden(() => {
     saved = read_file("garden.json")
-    expect run_command("init 1x1").exit_code == 3
-    expect run_command("--file other.json bed draw a 0,0,1x1").exit_code == 3
+    expect file_problem("init 1x1").contains("already exists")
+    expect file_problem("--file other.json bed draw a 0,0,1x1").contains("no garden here yet")
     expect read_file("other.json") is none
-    expect run_command("--file other.json beds").stderr.contains("there's no garden here yet")
+    expect file_problem("--file other.json beds").contains("there's no garden here yet")
     _ = run("--file other.json init 1x1")
     expect run("--file other.json beds") == "The plot is 1x1 metres, and has no beds yet.\n"
     expect read_file("garden.json") == saved
 
-    write_file("garden.json", `{"plot":`)
-    expect run_command("bed draw a 0,0,1x1").exit_code == 3
-    expect read_file("garden.json") == `{"plot":`
+    expect_unreadable(`{"plot":`, "can't be understood")
   })
 }
 
@@ -1095,14 +1105,7 @@ test "a file that was edited to break a rule is refused, and left as it is" with
       ("2026-09-01", "2026-05-01"),
       (`"number": 2`, `"number": 2, "yield": 3`),  // Saving would lose what it doesn't know.
     ] {
-      edited = saved.replace(was, now)
-      write_file("garden.json", edited)
-      for command in ["history", "manure west"] {
-        outcome = run_command(command)
-        expect outcome == CommandResult { exit_code: 3, stderr: outcome.stderr }
-        expect outcome.stderr.contains("can't be understood, and was left as it is")
-        expect read_file("garden.json") == edited
-      }
+      expect_unreadable(saved.replace(was, now), "can't be understood, and was left as it is")
     }
   })
 }
@@ -1134,10 +1137,7 @@ fn expect_unreadable(edited: Str, reason: Str) {
     "strawberries",
     "row-life 3",
   ] {
-    outcome = run_command(command)
-    expect outcome == CommandResult { exit_code: 3, stderr: outcome.stderr }
-    expect outcome.stderr.contains(reason)
-    expect read_file("garden.json") == edited
+    expect file_problem(command).contains(reason)
   }
 }
 
@@ -1245,5 +1245,5 @@ test "whatever fails, the garden is the old one or the new one" with scenarios {
 }
 
 test "whatever fails, a new garden is whole or isn't there" with scenarios {
-  scenarios.run(main, autostart: false, () => check_all_or_nothing("init 20x30"))
+  with_no_garden(() => check_all_or_nothing("init 20x30"))
 }

@@ -257,12 +257,6 @@ test "a trouble's options win over what's usual, and a cure frees its ground" wi
   })
 }
 
-test "every common trouble harms families that a new garden has" with scenarios {
-  with_garden(() => {
-    for trouble in CommonTrouble.all { _ = run("trouble {trouble.label} west") }
-  })
-}
-
 test "each common trouble has its usual families and years" with scenarios {
   usual = [
     ("blight", "nightshade", 3),

@@ -1,11 +1,12 @@
-// These tests run the real main on a simulated machine, where today is 2027-03-01.
+// Helpers for the tests in end_to_end/, which run the real main on a simulated machine. There,
+// today is 2027-03-01.
 import server/scenarios {
   CommandResult, check_all_or_nothing, check_concurrent, read_file, run_command, write_file,
 }
 import ./troubles { CommonTrouble }
 
 // Runs a command that has to succeed, and returns what it printed.
-fn run(arguments: Str) -> Text {
+pub fn run(arguments: Str) -> Text {
   outcome = run_command(arguments)
   expect outcome == CommandResult { stdout: outcome.stdout }
   outcome.stdout
@@ -22,19 +23,19 @@ fn failure(arguments: Str, exit_code: u8) -> Text {
 }
 
 // Runs a command that has to be refused, and returns the reason.
-fn refusal(arguments: Str) -> Text { failure(arguments, 1) }
+pub fn refusal(arguments: Str) -> Text { failure(arguments, 1) }
 
-fn expect_mistyped(arguments: Str) { _ = failure(arguments, 2) }
+pub fn expect_mistyped(arguments: Str) { _ = failure(arguments, 2) }
 
 // Runs a command that has to fail because of the garden's file, and returns the reason.
-fn file_problem(arguments: Str) -> Text { failure(arguments, 3) }
+pub fn file_problem(arguments: Str) -> Text { failure(arguments, 3) }
 
-fn lines(texts: [Str]) -> Text { texts.join("\n") + "\n" }
+pub fn lines(texts: [Str]) -> Text { texts.join("\n") + "\n" }
 
-fn with_no_garden(scene: fn()) { scenarios.run(main, autostart: false, scene) }
+pub fn with_no_garden(scene: fn()) { scenarios.run(main, autostart: false, scene) }
 
 // Starts on a plot of 20x30 metres, with no beds.
-fn with_empty_plot(scene: fn()) {
+pub fn with_empty_plot(scene: fn()) {
   with_no_garden(() => {
     _ = run("init 20x30")
     scene()
@@ -42,7 +43,7 @@ fn with_empty_plot(scene: fn()) {
 }
 
 // Starts with three beds side by side.
-fn with_garden(scene: fn()) {
+pub fn with_garden(scene: fn()) {
   with_empty_plot(() => {
     _ = run("bed draw west 0,0,2x4")
     _ = run("bed draw middle 2,0,2x4")
@@ -52,163 +53,12 @@ fn with_garden(scene: fn()) {
 }
 
 // Runs the commands on an empty plot. Then the question has to print these lines, and save nothing.
-fn expect_answer(commands: [Str], question: Str, expected: [Str]) {
+pub fn expect_answer(commands: [Str], question: Str, expected: [Str]) {
   with_empty_plot(() => {
     for command in commands { _ = run(command) }
     saved = read_file("garden.json")
     expect run(question) == lines(expected)
     expect read_file("garden.json") == saved
-  })
-}
-
-test "beds are drawn, redrawn, renamed and erased" with scenarios {
-  with_garden(() => {
-    expect run("bed draw West 0,0,1.5x4")
-      == "Redrew 'west' at 0,0,1.5x4. It was at 0,0,2x4, where that ground's history stays.\n"
-    expect run("bed rename east 'У бани'") == "Renamed 'east' to 'у бани'.\n"
-    _ = run("bed erase middle")
-    expect run("beds")
-      == lines(["Beds on the plot of 20x30 metres:", "  west    0,0,1.5x4", "  у бани  4,0,2x4"])
-  })
-}
-
-test "a bed has to be on the plot, and have a name of its own" with scenarios {
-  with_garden(() => {
-    expect refusal("bed draw far 19,0,1.01x1")
-      == "19,0,1.01x1 reaches outside the plot, which is 20x30"
-    expect refusal("bed rename east west") == "there's already a bed called 'west'"
-    expect refusal("bed erase north") == "there's no bed called 'north' (see `garden beds`)"
-    expect refusal("resize 5x30") == "the bed 'east' would be outside the plot"
-    expect run("resize 21x30") == "The plot is now 21x30 metres.\n"
-    expect run("bed draw far 19,0,1.01x1") == "Drew 'far' at 19,0,1.01x1.\n"
-    expect_mistyped("bed draw far 1,2,3")
-  })
-}
-
-test "the gardener sets rest periods, and adds families and crops" with scenarios {
-  with_garden(() => {
-    expect run("rest nightshade 5") == "Ground now rests 5 years from the nightshade family.\n"
-    expect refusal("rest nightshades 5").starts_with("there's no family called 'nightshades'")
-    expect refusal("crop rhubarb buckwheat --habit perennial")
-      .starts_with("there's no family called 'buckwheat'")
-    _ = run("rest --new buckwheat 1")
-    expect run("crop kale brassica --habit annual")
-      == "Saved kale: brassica family, annual, ignores fresh manure.\n"
-    expect run("crop rye grass --habit annual --manure likes")
-      == "Saved rye: grass family, annual, likes fresh manure.\n"
-    expect run("plant rye west --on 2026-09-01").ends_with("2026-09-01 to 2027-01-01.\n")
-    _ = run("crop rhubarb buckwheat --habit perennial")
-    expect run("crop rhubarb buckwheat --manure likes")
-      == "Saved rhubarb: buckwheat family, perennial, likes fresh manure.\n"
-
-    listed = run("crops")
-    expect listed.contains("nightshade: rests 5 years\n")
-    expect listed.contains(
-      lines(["buckwheat: rests 1 year", "  rhubarb  perennial  likes fresh manure"]) + "carrot:"
-    )
-
-    expect_mistyped("rest nightshade -1")
-  })
-}
-
-test "a planting is dated today, and can't overlap another" with scenarios {
-  with_garden(() => {
-    expect run("plant Potato west") == "Recorded #1 potato at 0,0,2x4, 2027-03-01 to 2028-01-01.\n"
-    expect refusal("plant pea 1,1,3x1 --on 2027-06-01")
-      == "that ground is taken by #1 potato at 0,0,2x4, 2027-03-01 to 2028-01-01"
-    expect refusal("plant potatoes east").starts_with("there's no crop called 'potatoes'")
-    expect_mistyped("plant pea east --on 2027-02-29")
-  })
-}
-
-test "today is the gardener's own date" with scenarios {
-  with_garden(() => {
-    expect run("TZ=HST10 plant pea west").contains("2027-02-28 to")
-  })
-}
-
-test "history stays with the ground when beds change" with scenarios {
-  with_garden(() => {
-    _ = run("plant cabbage middle --on 2025-05-20 --until 2025-10-05")
-    _ = run("plant potato west --on 2024-05-10 --note 'Sineglazka, a poor year'")
-    _ = run("plant pea east --on 2026-05-01")
-    before = run("history")
-    _ = run("bed rename west gate")
-    _ = run("bed draw gate 1,1,3x2")
-    _ = run("bed erase middle")
-    expect run("history") == before
-    expect run("history gate") == lines([
-      "History of the ground at 1,1,3x2:",
-      "  2024-05-10 to 2025-01-01  #2 potato   at 1,1,1x2  Sineglazka, a poor year",
-      "  2025-05-20 to 2025-10-05  #1 cabbage  at 2,1,2x2",
-    ])
-
-    expect run("history 4,0,1x1").ends_with("#3 pea  all of it\n")
-    expect run("history 6,0,1x1") == "Nothing is recorded at 6,0,1x1.\n"
-  })
-}
-
-test "a bush holds its ground until it's recorded as removed" with scenarios {
-  with_garden(() => {
-    _ = run("plant currant west --on 2009-09-20")
-    expect refusal("plant pea west")
-      == "that ground is taken by #1 currant at 0,0,2x4, from 2009-09-20"
-    expect refusal("remove 1 --on 2027-03-02").ends_with("that date can't be in the future")
-    expect refusal("remove 1 --on 2009-09-20")
-      == "it has to end after 2009-09-20, the day that it starts"
-    expect run("remove 1")
-      == "Recorded #1 currant at 0,0,2x4, 2009-09-20 to 2027-03-01 (it was from 2009-09-20).\n"
-    _ = run("plant pea west")
-    expect run("history west").contains("#1 currant")
-  })
-}
-
-test "a new kind of bush is never taken for an annual" with scenarios {
-  with_garden(() => {
-    expect refusal("crop blackberry rose").starts_with("a new crop needs --habit")
-    _ = run("crop blackberry rose --habit perennial")
-    _ = run("plant blackberry west --on 2020-05-01")
-    expect run("check pea west").contains("taken by #1 blackberry at 0,0,2x4, from 2020-05-01")
-  })
-}
-
-test "a harvest can't be moved past the next planting" with scenarios {
-  with_garden(() => {
-    _ = run("plant radish west --on 2026-04-20 --until 2026-05-25")
-    _ = run("plant bean west --on 2026-06-01")
-    expect refusal("remove 1 --on 2026-06-02").starts_with("that ground is taken by #2 bean")
-    _ = run("remove 1 --on 2026-06-01")
-  })
-}
-
-test "an end that has passed is only corrected to a date that's typed" with scenarios {
-  with_garden(() => {
-    _ = run("plant potato west --on 2023-05-10 --until 2023-09-07")
-    _ = run("plant parsley middle --on 2026-05-10")
-    _ = run("trouble blight east --on 2024-02-28")
-    for command in ["remove 1", "remove 2", "cure 3"] {
-      expect refusal(command).starts_with("that has already ended, so give --on to correct")
-      expect run("{command} --on 2027-03-01").contains(" to 2027-03-01 (it was")
-      expect run(command).ends_with(" to 2027-03-01).\n")
-    }
-
-    _ = run("manure west --on 2020-10-01")
-    expect refusal("remove 4").starts_with("that isn't a planting")
-    expect refusal("cure 4").starts_with("that isn't a soil trouble")
-  })
-}
-
-test "a mistake that's struck out frees its ground, and stays in the file" with scenarios {
-  with_garden(() => {
-    _ = run("plant currant west")
-    expect run("strike 1") == "Struck out #1 currant at 0,0,2x4, from 2027-03-01.\n"
-    expect run("history west") == "Nothing is recorded at 0,0,2x4.\n"
-    expect read_file("garden.json")?.contains(`"is_struck": true`) == true
-    expect run("plant pea west").starts_with("Recorded #2 pea")
-    expect refusal("remove 1") == "record #1 was struck out"
-    for number in [0, 3, Int.min_value()] {
-      expect refusal("strike {number}") == "there's no record #{number} (see `garden history`)"
-    }
   })
 }
 
@@ -344,17 +194,6 @@ test "each command that takes --until refuses an impossible one" with scenarios 
   })
 }
 
-test "a planting that goes against the advice is recorded, with a warning" with scenarios {
-  with_garden(() => {
-    _ = run("plant potato west --on 2026-05-10")
-    expect run("plant potato west --on 2025-05-10") == lines([
-      "Recorded #2 potato at 0,0,2x4, 2025-05-10 to 2026-01-01.",
-      "Warning: this goes against the advice:",
-      "  has to rest before #1 potato at 0,0,2x4, 2026-05-10 to 2027-01-01",
-    ])
-  })
-}
-
 test "a trouble warns of each planting to come that it harms, in order of number" with scenarios {
   with_garden(() => {
     _ = run("plant cabbage 0,0,2x2 --on 2097-05-10")
@@ -373,25 +212,6 @@ test "a trouble warns of each planting to come that it harms, in order of number
     expect run("history west").contains("#5 clubroot")
     _ = run("strike 5")
     expect run("history 1,3,2x1") == planned
-  })
-}
-
-test "a later harvest warns of a relative whose rest it spoils, just once" with scenarios {
-  with_garden(() => {
-    _ = run("plant onion west --on 2093-05-01 --until 2093-08-01")
-    _ = run("plant garlic 0,0,2x2 --on 2096-09-15")
-    _ = run("plant garlic 0,2,2x2 --on 2096-09-20")
-    expect run("remove 1 --on 2093-09-20") == lines([
-      "Recorded #1 onion at 0,0,2x4, 2093-05-01 to 2093-09-20 (it was 2093-05-01 to 2093-08-01).",
-      "Warning: #2 garlic at 0,0,2x2, 2096-09-15 to 2098-01-01, now goes against the advice:",
-      "  resting until 2096-09-20 after #1 onion at 0,0,2x4, 2093-05-01 to 2093-09-20",
-    ])
-
-    expect run("remove 1 --on 2093-09-21") == lines([
-      "Recorded #1 onion at 0,0,2x4, 2093-05-01 to 2093-09-21 (it was 2093-05-01 to 2093-09-20).",
-      "Warning: #3 garlic at 0,2,2x2, 2096-09-20 to 2098-01-01, now goes against the advice:",
-      "  resting until 2096-09-21 after #1 onion at 0,0,2x4, 2093-05-01 to 2093-09-21",
-    ])
   })
 }
 
@@ -1060,16 +880,6 @@ test "a place to clear is refused as one to manure would be" with scenarios {
     for command in ["clear", "clear 1,2,3", "clear west --on 2026-09-31"] {
       expect_mistyped(command)
     }
-  })
-}
-
-test "a record holds the plot and its crop as they are" with scenarios {
-  with_garden(() => {
-    _ = run("plant pea east")
-    expect run("manure 10,0,1x1") == "Recorded #2 manure at 10,0,1x1, 2027-03-01 to 2028-03-01.\n"
-    expect refusal("resize 10x30").starts_with("a record would be outside the plot: #2 manure")
-    expect refusal("crop pea grass").contains("can't change while it's on record: #1 pea")
-    expect run("crop pea legume") == "Saved pea: legume family, annual, dislikes fresh manure.\n"
   })
 }
 

@@ -1,6 +1,6 @@
 // Asking where a crop can go: `check` and `advise`.
 import server/scenarios
-import ../main { lines, refusal, run, with_garden }
+import ../main { expect_answer, lines, refusal, run, with_empty_plot, with_garden }
 
 test "a proposed bed is judged by all the ground beneath it" with scenarios {
   with_garden(() => {
@@ -18,6 +18,27 @@ test "a proposed bed is judged by all the ground beneath it" with scenarios {
     expect run("check tomato middle")
       .ends_with("Yes, tomato can go there, 2027-03-01 to 2028-01-01.\n")
     expect refusal("check tomato 19,0,2x2").ends_with("outside the plot, which is 20x30")
+  })
+}
+
+test "a redrawn bed is judged by its new ground, without what was struck out" with scenarios {
+  with_empty_plot(() => {
+    _ = run("bed draw gate 0,0,2x4")
+    _ = run("plant potato gate --on 2024-05-10 --note Sineglazka")
+    _ = run("plant cabbage 2,0,2x4 --on 2025-05-20 --until 2025-10-05")
+    _ = run("manure 0,0,6x2 --on 2024-10-12")
+    _ = run("plant pea gate --on 2026-05-01")
+    _ = run("strike 4")
+    expect run("bed draw Gate 1,1,2x1")
+      == "Redrew 'gate' at 1,1,2x1. It was at 0,0,2x4, where that ground's history stays.\n"
+    expect run("check tomato gate --on 2027-05-25") == lines([
+      "History of the ground at 1,1,2x1:",
+      "  2024-05-10 to 2025-01-01  #1 potato   at 1,1,1x1  Sineglazka",
+      "  2024-10-12 to 2025-10-12  #3 manure   all of it",
+      "  2025-05-20 to 2025-10-05  #2 cabbage  at 2,1,1x1",
+      "No, tomato shouldn't go there, 2027-05-25 to 2028-01-01:",
+      "  resting until 2028-01-01 after #1 potato at 0,0,2x4, 2024-05-10 to 2025-01-01",
+    ])
   })
 }
 
@@ -124,4 +145,24 @@ test "advice finds a patch in a bed that's partly ruled out" with scenarios {
       "  middle  resting until 2030-01-01 after #1 potato at 0,0,4x1.5, 2026-05-10 to 2027-01-01, and 1 more",
     ])
   })
+}
+
+test "a patch may be turned, to lie on the manure or to fit a narrow bed" with scenarios {
+  expect_answer(
+    [
+      "bed draw field 0,0,4x3",
+      "bed draw tiny 5,0,1x1",
+      "bed draw well 7,0,1x3",
+      "manure 2,0,1x3 --on 2026-10-10",
+      "trouble clubroot 7,0,1x1 --on 2025-08-01",
+    ],
+    "advise cabbage --size 3x1 --on 2027-05-20",
+    [
+      "Places for cabbage, 2027-05-20 to 2028-01-01:",
+      "  1.  field  2,0,1x3  100% freshly manured  no brassica on record",
+      "Ruled out:",
+      "  tiny  too small for 3x1",
+      "  well  troubled by #2 clubroot (harms brassica) at 7,0,1x1, 2025-08-01 to 2032-08-01",
+    ],
+  )
 }

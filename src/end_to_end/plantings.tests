@@ -29,6 +29,19 @@ test "a planting that goes against the advice is recorded, with a warning" with 
   })
 }
 
+test "a planting's warning lists every obstacle, oldest first" with scenarios {
+  with_garden(() => {
+    _ = run("plant potato west --on 2026-05-10")
+    _ = run("trouble blight west --on 2026-08-10")
+    expect run("plant tomato west --on 2027-05-25") == lines([
+      "Recorded #3 tomato at 0,0,2x4, 2027-05-25 to 2028-01-01.",
+      "Warning: this goes against the advice:",
+      "  resting until 2030-01-01 after #1 potato at 0,0,2x4, 2026-05-10 to 2027-01-01",
+      "  troubled by #2 blight (harms nightshade) at 0,0,2x4, 2026-08-10 to 2029-08-10",
+    ])
+  })
+}
+
 test "a bush holds its ground until it's recorded as removed" with scenarios {
   with_garden(() => {
     _ = run("plant currant west --on 2009-09-20")
@@ -41,6 +54,14 @@ test "a bush holds its ground until it's recorded as removed" with scenarios {
       == "Recorded #1 currant at 0,0,2x4, 2009-09-20 to 2027-03-01 (it was from 2009-09-20).\n"
     _ = run("plant pea west")
     expect run("history west").contains("#1 currant")
+  })
+}
+
+test "a bush keeps even a corner of its ground from plans far ahead" with scenarios {
+  with_garden(() => {
+    _ = run("plant currant 0,0,1x1 --on 1985-09-20")
+    expect refusal("plant pea 0.99,0.99,2x2 --on 2097-05-01").contains("taken by #1 currant")
+    expect refusal("remove 1 --on 2097-05-01").ends_with("that date can't be in the future")
   })
 }
 

@@ -67,6 +67,7 @@ test "a record holds the plot and its crop as they are" with scenarios {
     expect run("manure 10,0,1x1") == "Recorded #2 manure at 10,0,1x1, 2027-03-01 to 2028-03-01.\n"
     expect refusal("resize 10x30").starts_with("a record would be outside the plot: #2 manure")
     expect refusal("crop pea grass").contains("can't change while it's on record: #1 pea")
+    expect refusal("crop pea legume --habit perennial").contains("on record: #1 pea")
     expect run("crop pea legume") == "Saved pea: legume family, annual, dislikes fresh manure.\n"
   })
 }

@@ -114,3 +114,16 @@ test "a later cure warns of what goes in today, and lists no other obstacle" wit
     ])
   })
 }
+
+test "a cure that's still to come spares what goes in on its day" with scenarios {
+  with_garden(() => {
+    _ = run("trouble wet west --on 2090-05-01 --years 1")
+    _ = run("plant carrot 0,0,2x2 --on 2092-05-01")
+    _ = run("plant pea 0,2,2x2 --on 2092-05-02")
+    expect run("cure 1 --on 2092-05-02") == lines([
+      "Recorded #1 wet (harms every family) at 0,0,2x4, 2090-05-01 to 2092-05-02 (it was 2090-05-01 to 2091-05-01).",
+      "Warning: #2 carrot at 0,0,2x2, 2092-05-01 to 2093-01-01, now goes against the advice:",
+      "  troubled by #1 wet (harms every family) at 0,0,2x4, 2090-05-01 to 2092-05-02",
+    ])
+  })
+}

@@ -67,7 +67,7 @@ pub fn run(command: Command, path: Path, today: Date) -> Text {
 
       was = garden.record(number)
       now = garden.remove(number, when.on, today)
-      report.new_end(was, now) + report.spoiled(garden, was, now, today)
+      report.new_end(was, now) + report.spoiled_planting_warnings(garden, was, now, today)
     })
     :clear(place, when) => store.change(path, garden => {
       claim if succeeds { finds_all_spoiled(old garden, garden, today) }
@@ -79,7 +79,7 @@ pub fn run(command: Command, path: Path, today: Date) -> Text {
     })
     :manure(place, options) => store.change(path, garden => {
       area = garden.locate(place)
-      "Recorded {garden.spread_manure(area, options.on else today, options.note)}.\n"
+      report.recorded(garden.spread_manure(area, options.on else today, options.note))
     })
     :trouble(name, place, options) =>
       store.change(path, garden => note_trouble(edit garden, name, place, options, today))
@@ -88,7 +88,7 @@ pub fn run(command: Command, path: Path, today: Date) -> Text {
 
       was = garden.record(number)
       now = garden.cure(number, when.on, today)
-      report.new_end(was, now) + report.spoiled(garden, was, now, today)
+      report.new_end(was, now) + report.spoiled_planting_warnings(garden, was, now, today)
     })
     :strike(number) => store.change(path, garden => "Struck out {garden.strike(number)}.\n")
     :history(place) => {
@@ -111,7 +111,7 @@ pub fn run(command: Command, path: Path, today: Date) -> Text {
       answers = plan(garden, wishes, options.on, today)
       reply = report.plan(garden, answers, today)
       records = season.carry_out(edit garden, answers)
-      reply + records.map(record => "Recorded {record}.\n").join("")
+      reply + records.map(record => report.recorded(record)).join("")
     })
     :plan(wishes, options) => {
       garden = store.load(path)
@@ -227,7 +227,7 @@ fn plant(
   area = garden.locate(place)
   obstacles = rotation.obstacles(garden, stay, area)
   record = garden.plant(stay, area, options.note, options.replaces)
-  "Recorded {record}.\n" + report.warning(obstacles)
+  report.recorded(record) + report.obstacle_warning(obstacles)
 }
 
 fn plan(garden: Garden, wishes: [Wish], on: Date?, today: Date) -> List<Answer> {
@@ -269,5 +269,5 @@ fn note_trouble(
     options.note,
   )
 
-  "Recorded {record}.\n" + report.spoiled(garden, none, record, today)
+  report.recorded(record) + report.spoiled_planting_warnings(garden, none, record, today)
 }

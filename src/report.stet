@@ -56,6 +56,8 @@ pub fn history(garden: Garden, area: Rect) -> Text {
   section("History of the ground at {area}:", rows)
 }
 
+pub fn recorded(record: Record) -> Text { "Recorded {record}.\n" }
+
 pub fn new_end(was: Record, now: Record) -> Text { "Recorded {now} (it was {was.span}).\n" }
 
 // `harvested` has the crops as they were before the garden was cleared.
@@ -84,7 +86,8 @@ fn obstacle_list(heading: Str, obstacles: [Obstacle]) -> Text {
   "{heading}\n" + obstacles.map(obstacle => "  {explain(obstacle)}\n").join("")
 }
 
-pub fn warning(obstacles: [Obstacle]) -> Text {
+// Warns that the planting that was just recorded has these obstacles, if there are any.
+pub fn obstacle_warning(obstacles: [Obstacle]) -> Text {
   if obstacles.is_empty() {
     ""
   } else {
@@ -92,13 +95,15 @@ pub fn warning(obstacles: [Obstacle]) -> Text {
   }
 }
 
-fn spoiled_lines(spoiled: Spoiled) -> Text {
+fn spoiled_planting_warning(spoiled: Spoiled) -> Text {
   obstacle_list("Warning: {spoiled.planting}, now goes against the advice:", [spoiled.obstacle])
 }
 
 // Warns of what a new or changed record does to the plantings still to come.
-pub fn spoiled(garden: Garden, was: Record?, now: Record, today: Date) -> Text {
-  rotation.newly_spoiled(garden, was, now, today).map(found => spoiled_lines(found)).join("")
+pub fn spoiled_planting_warnings(garden: Garden, was: Record?, now: Record, today: Date) -> Text {
+  rotation.newly_spoiled(garden, was, now, today)
+    .map(found => spoiled_planting_warning(found))
+    .join("")
 }
 
 pub fn verdict(garden: Garden, stay: Stay, area: Rect) -> Text {
@@ -178,7 +183,7 @@ pub fn schedule(garden: Garden, today: Date) -> Text {
   renewals.map(renewal => renewal_lines(renewal, today)).join("")
 }
 
-fn setback_line(setback: Setback) -> Text {
+fn setback_warning(setback: Setback) -> Text {
   cost = if setback.now is some(day) {
     "slips from {setback.was} to {day}"
   } else {
@@ -204,5 +209,5 @@ pub fn plan(garden: Garden, answers: [Answer], today: Date) -> Text {
   if not placed.is_empty() { output += section("Plan:", placed) }
   if not others.is_empty() { output += section("No place:", others) }
   setbacks = strawberries.setbacks(garden, season.as_planned(garden, answers), today)
-  output + setbacks.map(setback => setback_line(setback)).join("")
+  output + setbacks.map(setback => setback_warning(setback)).join("")
 }

@@ -333,6 +333,8 @@ pub fn Garden.remove(edit self, number: Int, on: Date?, today: Date) -> Record {
   now
 }
 
+// This and `is_ready_to_clear` repeat the months in stay.stet on purpose. The claims check that
+// code against them, so if the two shared anything, one slip would change both.
 spec fn is_sown_for_winter(record: Record) -> Bool {
   month = record.span.from.month
   record.event is :planting(crop)
@@ -357,13 +359,12 @@ fn is_harvested(record: Record, area: Rect, day: Date) -> Bool {
   claim result == is_ready_to_clear(record, area, day)
 
   :planting(crop) = record.event else return false
-  season = stay.season_year(crop.habit, record.span.from) else return false  // A bush stays.
-  is_wintering = record.span.from.year < season and (day.year, day.month) < (season, 7)
   not record.is_struck
+    and not crop.habit.is_lasting()
     and area.contains(record.area)
     and record.span.from < day
     and record.span.has(day)
-    and not is_wintering
+    and not stay.is_wintering(crop.habit, record.span.from, day)
 }
 
 // Records the season's crops in the area as harvested on that day. Returns them as they were, in

@@ -5,6 +5,10 @@ import ./crops { Crop, Habit }
 import ./record { Record }
 import ./refusal { Refusal }
 
+const july = 7
+const august = 8
+const october = 10
+
 // A crop and its days in the ground, whether it's being recorded or only proposed.
 pub type Stay { pub readonly crop: Crop, pub readonly span: Span }
 
@@ -38,14 +42,20 @@ pub fn Stay.recorded(record: Record) -> Stay? {
 }
 
 // The year whose season a planting belongs to. A bush or a strawberry row belongs to none.
-pub fn season_year(habit: Habit, planted: Date) -> Int? {
+fn season_year(habit: Habit, planted: Date) -> Int? {
   is_for_next_season = match habit {
-    :annual => planted.month >= 10
-    :winter => planted.month >= 8
+    :annual => planted.month >= october
+    :winter => planted.month >= august
     :perennial | :strawberry => return none
   }
 
   planted.year + if is_for_next_season { 1 } else { 0 }
+}
+
+// Whether a crop went in for the next year's season, and is still short of July of that year.
+pub fn is_wintering(habit: Habit, planted: Date, day: Date) -> Bool {
+  season = season_year(habit, planted) else return false
+  planted.year < season and (day.year, day.month) < (season, july)
 }
 
 // Harvests often go unrecorded, so an annual is taken to stay until the New Year after its season.

@@ -1,6 +1,7 @@
 // Carries out each command, and returns what to print.
 import time { Date }
 import ./calendar { Years }
+import ./clearing
 import ./command_line {
   AdviceOptions, BedCommand, Command, CropOptions, Dates, ManureOptions, PlantOptions, RestOptions,
   TroubleOptions, When,
@@ -100,7 +101,7 @@ spec fn asks_for(command: Command, today: Date, before: Garden, was: Record, now
       }
 
       named is some(area)
-        and garden.is_ready_to_clear(was, area, when.on else today)
+        and clearing.is_ready_to_clear(was, area, when.on else today)
         and is_ended_on(was, now, when.on else today)
     }
     else => false

@@ -2,6 +2,7 @@
 import json { Json }
 import time { Date }
 import ./calendar { Span, Years, have_passed }
+import ./clearing { is_harvested, is_ready_to_clear, is_sown_for_winter }
 import ./crops { Crop }
 import ./ground { Rect, Shape }
 import ./name { Name }
@@ -333,38 +334,40 @@ pub fn Garden.remove(edit self, number: Int, on: Date?, today: Date) -> Record {
   now
 }
 
-// This and `is_ready_to_clear` repeat the months in stay.stet on purpose. The claims check that
-// code against them, so if the two shared anything, one slip would change both.
-spec fn is_sown_for_winter(record: Record) -> Bool {
-  month = record.span.from.month
-  record.event is :planting(crop)
-    and ((crop.habit is :annual and month >= 10) or (crop.habit is :winter and month >= 8))
+// Records the day that a trouble is over, or corrects that day.
+pub fn Garden.cure(edit self, number: Int, on: Date?, today: Date) -> Record {
+  claim differ_only_at(old @records, @records, number)
+  claim if fails { @records == old @records }
+  claim if succeeds {
+    was = (old @records)[number - 1]
+    was.event is :trouble(_)
+      and @records[number - 1] == Record { ..was, span: Span { ..was.span, until: on else today } }
+  }
+
+  claim if succeeds and on is none and (old @records)[number - 1].span.until is some(end) {
+    today <= end
+  }
+
+  was = @record(number)
+  if was.event is not :trouble(_) { fail Refusal.not_a_trouble(was) }
+  day = end_day(was, on, today)
+  if day <= was.span.from { fail Refusal.ends_too_soon(was.span.from) }
+  now = Record { ..was, span: Span { from: was.span.from, until: day } }
+  @records[number - 1] = now
+  now
 }
 
-// Whether this is an annual or a winter crop that went in before the day, still stands on it and
-// isn't wintering, with none of its ground outside the area.
-pub spec fn is_ready_to_clear(record: Record, area: Rect, day: Date) -> Bool {
-  sown = record.span.from
-  not record.is_struck
-    and area.contains(record.area)
-    and sown < day
-    and not (record.span.until is some(end) and end <= day)
-    and record.event is :planting(crop)
-    and crop.habit is :annual | :winter
-    and (not is_sown_for_winter(record) or (day.year, day.month) >= (sown.year + 1, 7))
-}
+// Marks a record as a mistake.
+pub fn Garden.strike(edit self, number: Int) -> Record {
+  claim differ_only_at(old @records, @records, number)
+  claim if fails { @records == old @records }
+  claim if succeeds {
+    @records[number - 1] == Record { ..(old @records)[number - 1], is_struck: true }
+  }
 
-// Whether clearing the area on that day harvests this record.
-fn is_harvested(record: Record, area: Rect, day: Date) -> Bool {
-  claim result == is_ready_to_clear(record, area, day)
-
-  :planting(crop) = record.event else return false
-  not record.is_struck
-    and not crop.habit.is_lasting()
-    and area.contains(record.area)
-    and record.span.from < day
-    and record.span.has(day)
-    and not stay.is_wintering(crop.habit, record.span.from, day)
+  record = @record(number)
+  @records[number - 1].is_struck = true
+  record
 }
 
 // Records the season's crops in the area as harvested on that day. Returns them as they were, in
@@ -430,42 +433,6 @@ pub fn clearing_again_changes_nothing(
   spec once = garden
   again = garden.clear(area, day)
   proof_only(again.is_empty() and identical(garden, once))
-}
-
-// Records the day that a trouble is over, or corrects that day.
-pub fn Garden.cure(edit self, number: Int, on: Date?, today: Date) -> Record {
-  claim differ_only_at(old @records, @records, number)
-  claim if fails { @records == old @records }
-  claim if succeeds {
-    was = (old @records)[number - 1]
-    was.event is :trouble(_)
-      and @records[number - 1] == Record { ..was, span: Span { ..was.span, until: on else today } }
-  }
-
-  claim if succeeds and on is none and (old @records)[number - 1].span.until is some(end) {
-    today <= end
-  }
-
-  was = @record(number)
-  if was.event is not :trouble(_) { fail Refusal.not_a_trouble(was) }
-  day = end_day(was, on, today)
-  if day <= was.span.from { fail Refusal.ends_too_soon(was.span.from) }
-  now = Record { ..was, span: Span { from: was.span.from, until: day } }
-  @records[number - 1] = now
-  now
-}
-
-// Marks a record as a mistake.
-pub fn Garden.strike(edit self, number: Int) -> Record {
-  claim differ_only_at(old @records, @records, number)
-  claim if fails { @records == old @records }
-  claim if succeeds {
-    @records[number - 1] == Record { ..(old @records)[number - 1], is_struck: true }
-  }
-
-  record = @record(number)
-  @records[number - 1].is_struck = true
-  record
 }
 
 // Everything that's recorded on any part of the area, oldest first.

@@ -265,6 +265,13 @@ pub fn Garden.note_trouble(
   @add(Record { number: @records.size + 1, event: :trouble(trouble), area, span, note })
 }
 
+// Refuses a new or changed record if another planting has any of its ground on any of its days.
+fn Garden.check_no_clash(self, record: Record) {
+  clash =
+    @records.first_where(other => other.number != record.number and record.clashes_with(other))
+  if clash is some(other) { fail Refusal.occupied(other) }
+}
+
 fn Garden.add(edit self, record: Record) -> Record {
   require record.number == @records.size + 1
   claim succeeds
@@ -272,10 +279,7 @@ fn Garden.add(edit self, record: Record) -> Record {
       and not (old @records).any(other => record.clashes_with(other)))
 
   @check_on_plot(record.area)
-  if @records.first_where(other => record.clashes_with(other)) is some(other) {
-    fail Refusal.occupied(other)
-  }
-
+  @check_no_clash(record)
   @records.push(record)
   record
 }
@@ -325,11 +329,7 @@ pub fn Garden.remove(edit self, number: Int, on: Date?, today: Date) -> Record {
   :planting(crop) = was.event else fail Refusal.not_a_planting(was)
   day = end_day(was, on, today)
   now = Record { ..was, span: Stay(crop, was.span.from, day, today).span }
-  if @records.first_where(other => other.number != number and now.clashes_with(other))
-      is some(other) {
-    fail Refusal.occupied(other)
-  }
-
+  @check_no_clash(now)
   @records[number - 1] = now
   now
 }

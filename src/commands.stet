@@ -170,7 +170,7 @@ fn change_bed(edit garden: Garden, change: BedCommand) -> Text {
 
 // A crop that's already known keeps whatever the options leave out.
 fn define_crop(edit garden: Garden, name: Name, family: Name, options: CropOptions) -> Text {
-  known = garden.crops.first_where(crop => crop.name == name)
+  known = garden.find_crop(name)
   crop = Crop {
     name,
     family,

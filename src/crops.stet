@@ -18,6 +18,11 @@ pub type Appetite = likes | ignores | dislikes
 
 pub data Crop { name: Name, family: Name, habit: Habit, manure: Appetite }
 
+// These two decide where a crop may go. Its taste for manure only puts the places in order.
+pub fn Crop.has_same_family_and_habit(self, other: Crop) -> Bool {
+  @family == other.family and @habit == other.habit
+}
+
 table Family | rest: Years {
   aster      | 2
   beet       | 3

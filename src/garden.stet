@@ -59,7 +59,8 @@ pub spec fn Garden.remembers(self, earlier: Garden) -> Bool {
   }
 }
 
-// Whether the crop that goes by this one's name has the same family and habit.
+// Whether the crop that goes by this one's name has the same family and habit. It's spelled out
+// because the claims check `find_crop` and `has_same_family_and_habit` against it.
 pub spec fn Garden.knows(self, crop: Crop) -> Bool {
   @crops.first_where(known => known.name == crop.name) is some(listed)
     and listed.family == crop.family
@@ -144,9 +145,12 @@ pub fn Garden.set_rest(edit self, family: Name, years: Years, may_be_new: Bool) 
   @rests[family] = years
 }
 
-pub fn Garden.crop(self, name: Name) -> Crop {
-  @crops.first_where(crop => crop.name == name) else fail Refusal.no_crop(name)
+// If an edit has listed the name twice, the first counts.
+pub fn Garden.find_crop(self, name: Name) -> read Crop? {
+  @crops.first_where(crop => crop.name == name)
 }
+
+pub fn Garden.crop(self, name: Name) -> Crop { @find_crop(name) else fail Refusal.no_crop(name) }
 
 // The first planting whose crop isn't on the list, or has another family or habit there.
 pub fn Garden.first_stray_planting(self) -> Record? {
@@ -154,8 +158,8 @@ pub fn Garden.first_stray_planting(self) -> Record? {
 
   @records.first_where(record => {
     :planting(crop) = record.event else return false
-    listed = @crops.first_where(known => known.name == crop.name)
-    not record.is_struck and not (listed?.family == crop.family and listed?.habit == crop.habit)
+    is_listed = @find_crop(crop.name) is some(listed) and listed.has_same_family_and_habit(crop)
+    not record.is_struck and not is_listed
   })
 }
 
@@ -167,9 +171,7 @@ pub fn Garden.define_crop(edit self, crop: Crop) {
   _ = @rest(crop.family)
   for record in @records {
     if record.is_planting() and record.event is :planting(planted) and planted.name == crop.name {
-      if (planted.family, planted.habit) != (crop.family, crop.habit) {
-        fail Refusal.crop_on_record(record)
-      }
+      if not planted.has_same_family_and_habit(crop) { fail Refusal.crop_on_record(record) }
     }
   }
 

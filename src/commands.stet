@@ -11,11 +11,11 @@ import ./garden { Garden, RowLife }
 import ./ground { Rect, Shape }
 import ./name { Name }
 import ./place { Place }
+import ./planning { Answer, Request }
 import ./record { Record }
 import ./refusal { Refusal }
 import ./report
 import ./rotation
-import ./season { Answer, Request }
 import ./stay { Stay }
 import ./store
 import ./troubles { CommonTrouble, Trouble }
@@ -39,7 +39,7 @@ pub fn run(command: Command, path: Path, today: Date) -> Text {
 
   // A plan is only saved if that's asked for, and it's the plan that was laid out for printing.
   claim if command is :plan(_, options) and not options.record { store.encode never called }
-  claim before season.carry_out(_, answers) { last report.plan(_, answers, _) returned _ }
+  claim before planning.carry_out(_, answers) { last report.plan(_, answers, _) returned _ }
 
   // How long a crop stays is what the gardener typed or the garden already knew, and never a guess.
   claim before Garden.define_crop(garden, crop) {
@@ -291,7 +291,7 @@ fn answer_wishes(garden: Garden, wishes: [Wish], on: Date?, today: Date) -> List
     shape: wish.size,
   })
 
-  season.plan(garden, requests)
+  planning.plan(garden, requests)
 }
 
 fn show_plan(garden: Garden, wishes: [Wish], on: Date?, today: Date) -> Text {
@@ -301,7 +301,7 @@ fn show_plan(garden: Garden, wishes: [Wish], on: Date?, today: Date) -> Text {
 fn record_plan(edit garden: Garden, wishes: [Wish], on: Date?, today: Date) -> Text {
   answers = answer_wishes(garden, wishes, on, today)
   reply = report.plan(garden, answers, today)
-  records = season.carry_out(edit garden, answers)
+  records = planning.carry_out(edit garden, answers)
   reply + records.map(record => report.recorded(record)).join("")
 }
 

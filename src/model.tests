@@ -297,10 +297,10 @@ fn apply(edit garden: Garden, step: Step) {
 }
 
 // A planting that's asked about.
-data Wish { plant: Plant, from: Int, until: Int }
+data Proposal { plant: Plant, from: Int, until: Int }
 
-fn Model.keeps_out(self, entry: Entry, wish: Wish) -> Bool {
-  Wish { plant, from, until } = wish
+fn Model.keeps_out(self, entry: Entry, proposal: Proposal) -> Bool {
+  Proposal { plant, from, until } = proposal
   is_relative = entry.what is :plant(other) and other.family == plant.family
   matters =
     entry.what is :plant(_) or (entry.what is :trouble(ailment) and ailment.harms(plant.family))
@@ -310,8 +310,8 @@ fn Model.keeps_out(self, entry: Entry, wish: Wish) -> Bool {
 }
 
 // How good the ground is for the planting, where lower is better. It's none if any square is unfit.
-fn Model.score(self, ground: [(Int, Int)], wish: Wish) -> (Int, Int)? {
-  Wish { plant, from, .. } = wish
+fn Model.score(self, ground: [(Int, Int)], proposal: Proposal) -> (Int, Int)? {
+  Proposal { plant, from, .. } = proposal
   var manured = 0, last_grown = -1
   for square in ground {
     diary = @diary(square)
@@ -320,7 +320,7 @@ fn Model.score(self, ground: [(Int, Int)], wish: Wish) -> (Int, Int)? {
     }
 
     for entry in diary {
-      if @keeps_out(entry, wish) { return none }
+      if @keeps_out(entry, proposal) { return none }
       is_relative = entry.what is :plant(other) and other.family == plant.family
       if is_relative and entry.from < from { last_grown = max(last_grown, entry.until) }
     }
@@ -330,13 +330,14 @@ fn Model.score(self, ground: [(Int, Int)], wish: Wish) -> (Int, Int)? {
 }
 
 // Tries every position in the bed, both ways round.
-fn Model.best_score(self, bed: Patch, size: (Reach, Reach)?, wish: Wish) -> (Int, Int)? {
-  (one, other) = size else return @score(bed.squares(), wish)
+fn Model.best_score(self, bed: Patch, size: (Reach, Reach)?, proposal: Proposal) -> (Int, Int)? {
+  (one, other) = size else return @score(bed.squares(), proposal)
   var scores = List<(Int, Int)>()
   for (wide, long) in [(one, other), (other, one)] {
     for (x, y) in bed.squares() {
       ground = squares(x, y, wide, long)
-      if ground.all(square => bed.squares().has(square)) and @score(ground, wish) is some(score) {
+      if ground.all(square => bed.squares().has(square))
+          and @score(ground, proposal) is some(score) {
         scores.push(score)
       }
     }
@@ -346,8 +347,8 @@ fn Model.best_score(self, bed: Patch, size: (Reach, Reach)?, wish: Wish) -> (Int
 }
 
 // The beds that have a place for the planting, best first.
-fn Model.ranking(self, size: (Reach, Reach)?, wish: Wish) -> List<((Int, Int), Text)> {
-  @beds.filter_map((bed, patch) => (try @best_score(patch, size, wish), "{bed.name}")).sorted()
+fn Model.ranking(self, size: (Reach, Reach)?, proposal: Proposal) -> List<((Int, Int), Text)> {
+  @beds.filter_map((bed, patch) => (try @best_score(patch, size, proposal), "{bed.name}")).sorted()
 }
 
 fn squares_of(area: Rect) -> List<(Int, Int)> {
@@ -355,8 +356,8 @@ fn squares_of(area: Rect) -> List<(Int, Int)> {
 }
 
 // A place that the program chose, as it would stand in the model's ranking.
-fn Model.judge(self, spot: Spot, wish: Wish) -> ((Int, Int), Text) {
-  score = @score(squares_of(spot.area), wish) else panic("unfit ground was recommended")
+fn Model.judge(self, spot: Spot, proposal: Proposal) -> ((Int, Int), Text) {
+  score = @score(squares_of(spot.area), proposal) else panic("unfit ground was recommended")
   (score, "{spot.bed}")
 }
 
@@ -410,12 +411,12 @@ test "the garden agrees with a diary of every square" (
   sizes: List<(Reach, Reach)?> = [none, size]
   for plant in Plant.all {
     for length in lengths {
-      wish = Wish { plant, from, until: plant.end(from, length) else continue }
+      proposal = Proposal { plant, from, until: plant.end(from, length) else continue }
       stay = stay_of(garden, plant, from, length)
       for wanted in sizes {
         shape = wanted.map(((wide, long)) => Shape { width: wide, length: long })
-        expect ranking.rank(garden, stay, shape).map(spot => model.judge(spot, wish))
-          == model.ranking(wanted, wish)
+        expect ranking.rank(garden, stay, shape).map(spot => model.judge(spot, proposal))
+          == model.ranking(wanted, proposal)
       }
     }
   }
@@ -448,9 +449,11 @@ fn Model.spoiled_since(self, earlier: Model, now: Int) -> List<Int> {
   for square, diary in @diaries {
     for sown in diary.filter(entry => entry.from >= now) {
       :plant(plant) = sown.what else continue
-      wish = Wish { plant, from: sown.from, until: sown.until }
-      known = earlier.diary(square).filter(entry => @keeps_out(entry, wish))
-      for entry in diary.filter(other => other.number != sown.number and @keeps_out(other, wish)) {
+      proposal = Proposal { plant, from: sown.from, until: sown.until }
+      known = earlier.diary(square).filter(entry => @keeps_out(entry, proposal))
+      for entry in diary.filter(
+        other => other.number != sown.number and @keeps_out(other, proposal)
+      ) {
         if not known.any(other => other.number == entry.number) { numbers.add(sown.number) }
       }
     }
@@ -508,18 +511,20 @@ test "news warns of just the plantings to come that it turns against the advice"
 
 // The first August day with room for a row, from the year that starts at `due`. Everything that
 // ends has ended and rested within twenty years.
-fn Model.first_august(self, size: (Reach, Reach), due: Int, now: Int) -> Wish? {
+fn Model.first_august(self, size: (Reach, Reach), due: Int, now: Int) -> Proposal? {
   first = max(due, now)
   for from in first..first + 20 * year {
-    wish = Wish { plant: :strawberry, from, until: for_ever }
-    if august <= from % year < september and not @ranking(size, wish).is_empty() { return wish }
+    proposal = Proposal { plant: :strawberry, from, until: for_ever }
+    if august <= from % year < september and not @ranking(size, proposal).is_empty() {
+      return proposal
+    }
   }
 
   none
 }
 
 // Equally good patches can tie, so the model checks the program's choice and then plants it.
-fn Model.accept(edit self, new: NewRow, size: (Reach, Reach), wish: Wish) {
+fn Model.accept(edit self, new: NewRow, size: (Reach, Reach), proposal: Proposal) {
   area = new.spot.area
   wide = Reach.of(area.east - area.west) else panic("a new row is too wide")
   long = Reach.of(area.north - area.south) else panic("a new row is too long")
@@ -527,11 +532,11 @@ fn Model.accept(edit self, new: NewRow, size: (Reach, Reach), wish: Wish) {
     else panic("an erased bed")
   expect size == (wide, long) or size == (long, wide)
   expect squares_of(area).all(square => bed.squares().has(square))
-  expect new.stay.span == Span { from: day_of(wish.from), until: none }
-  expect @judge(new.spot, wish) == @ranking(size, wish)[0]
+  expect new.stay.span == Span { from: day_of(proposal.from), until: none }
+  expect @judge(new.spot, proposal) == @ranking(size, proposal)[0]
 
   for square in squares_of(area) {
-    entry = Entry { number: 0, what: :plant(:strawberry), from: wish.from, until: for_ever }
+    entry = Entry { number: 0, what: :plant(:strawberry), from: proposal.from, until: for_ever }
     @diaries.get_or_insert(square, []).push(entry)
   }
 }
@@ -561,21 +566,21 @@ test "the schedule agrees with trying every square in every August" (
   renewals = strawberries.schedule(garden, day_of(now))
   expect renewals.map(renewal => renewal.row.number) == standing.map(row => row.number)
 
-  var planned = copy model
+  var supposed = copy model
   for at, row in standing {
-    plan = renewals[at].plan
+    replacement = renewals[at].replacement
     due = (row.from / year + model.row_life) * year
     size = (model.patches[row.number].wide, model.patches[row.number].long)
     expect renewals[at].due_year == day_of(due).year
     if model.replacement(row.number) is some(number) {
-      expect plan is :recorded(record) and record.number == number
-    } else if planned.first_august(size, due, now) is some(wish) {
-      :advised(new) = plan else panic("a row that has room was given none")
-      planned.accept(new, size, wish)
+      expect replacement is :recorded(record) and record.number == number
+    } else if supposed.first_august(size, due, now) is some(proposal) {
+      :advised(new) = replacement else panic("a row that has room was given none")
+      supposed.accept(new, size, proposal)
     } else if model.first_august(size, due, now) is not none {
-      expect plan is :crowded_out
+      expect replacement is :crowded_out
     } else {
-      expect plan is :nowhere
+      expect replacement is :nowhere
     }
   }
 }
@@ -598,7 +603,7 @@ test "rows count as replaced just as their family tree says" (heirs: Heirs) {
 
   (garden, model) = after_steps(plantings + ends)
   for renewal in strawberries.schedule(garden, day_of(today)) {
-    named: Int? = if renewal.plan is :recorded(new) { new.number } else { none }
+    named: Int? = if renewal.replacement is :recorded(new) { new.number } else { none }
     expect named == model.replacement(renewal.row.number)
   }
 }

@@ -3,10 +3,10 @@ import time { Date }
 import unicode
 import ./garden { Garden }
 import ./ground { Rect, Shape }
+import ./planning { Answer }
 import ./ranking { Spot }
 import ./record { Record }
 import ./rotation { Obstacle, Spoiled }
-import ./season { Answer }
 import ./stay { Stay }
 import ./strawberries { Renewal, Setback }
 
@@ -164,7 +164,7 @@ pub fn advice(garden: Garden, stay: Stay, shape: Shape?) -> Text {
 fn renewal_lines(renewal: Renewal, today: Date) -> Text {
   row = renewal.row
   due = if renewal.due_year < today.year { "overdue since" } else { "due in" }
-  plan = match renewal.plan {
+  step = match renewal.replacement {
     :advised(new) =>
       "plant its replacement on {new.stay.span.from} in '{new.spot.bed}', at {new.spot.area}"
     :recorded(new) => "remove it once its replacement is in: {new}"
@@ -174,7 +174,7 @@ fn renewal_lines(renewal: Renewal, today: Date) -> Text {
     :past_calendar => "the calendar ends before it can be replaced"
   }
 
-  "{row.title()} at {row.area}, planted {row.span.from}, {due} {renewal.due_year}:\n  {plan}\n"
+  "{row.title()} at {row.area}, planted {row.span.from}, {due} {renewal.due_year}:\n  {step}\n"
 }
 
 pub fn schedule(garden: Garden, today: Date) -> Text {
@@ -208,6 +208,6 @@ pub fn plan(garden: Garden, answers: [Answer], today: Date) -> Text {
   var output = ""
   if not placed.is_empty() { output += section("Plan:", placed) }
   if not others.is_empty() { output += section("No place:", others) }
-  setbacks = strawberries.setbacks(garden, season.as_planned(garden, answers), today)
+  setbacks = strawberries.setbacks(garden, planning.as_planned(garden, answers), today)
   output + setbacks.map(setback => setback_warning(setback)).join("")
 }

@@ -1,4 +1,4 @@
-// Plans when and where each strawberry row is replaced. New rows go in during August.
+// Schedules when and where each strawberry row is replaced. New rows go in during August.
 import time { Date }
 import ./calendar
 import ./crops { Crop }
@@ -16,14 +16,14 @@ const last_slot = slot_of(9999, planting_days)
 
 pub data NewRow { stay: Stay, spot: Spot }
 
-pub type Plan =
+pub type Replacement =
   | advised(NewRow)
   | recorded(Record)
   | crowded_out  // All its room is promised to the rows above it.
   | nowhere      // It would have no room even without them.
   | past_calendar
 
-pub data Renewal { row: Record, due_year: Int, plan: Plan }
+pub data Renewal { row: Record, due_year: Int, replacement: Replacement }
 
 // Whether the new row has this size, lies in the bed that it names, and goes in on suitable ground
 // in an August that's neither past nor before the year.
@@ -47,7 +47,7 @@ spec fn is_same_crop(row: Record, crop: Crop) -> Bool {
 }
 
 // Whether a row of this family could be advised for that stay, if there were room.
-spec fn is_in_season(stay: Stay, family: Name, due_year: Int, today: Date) -> Bool {
+spec fn is_timely(stay: Stay, family: Name, due_year: Int, today: Date) -> Bool {
   day = stay.span.from
   stay.crop.family == family
     and stay.span.until is none
@@ -56,7 +56,7 @@ spec fn is_in_season(stay: Stay, family: Name, due_year: Int, today: Date) -> Bo
     and day >= today
 }
 
-// Whether no bed has a suitable patch on any day in season, up to and including the last slot.
+// Whether no bed has a suitable patch on any timely day, up to and including the last slot.
 spec fn is_full(
   garden: Garden,
   family: Name,
@@ -66,7 +66,7 @@ spec fn is_full(
   today: Date,
 ) -> Bool {
   every stay: Stay, patch: Rect {
-    if is_in_season(stay, family, due_year, today)
+    if is_timely(stay, family, due_year, today)
         and slot_of(stay.span.from.year, stay.span.from.day) <= last
         and is_in_a_bed(garden, patch, shape) {
       not suits(garden, stay, patch)
@@ -188,9 +188,9 @@ fn replacement_of(garden: Garden, row: Record) -> Record? {
   none
 }
 
-// A plan for every standing row. The oldest rows choose first.
+// A renewal for every standing row. The oldest rows choose first.
 pub fn schedule(garden: Garden, today: Date) -> List<Renewal> {
-  claim if can_be_planned(garden) { succeeds }
+  claim if can_be_scheduled(garden) { succeeds }
   claim if succeeds {
     every record in garden.records {
       if is_standing(record) {
@@ -219,7 +219,7 @@ pub fn schedule(garden: Garden, today: Date) -> List<Renewal> {
 
   claim if succeeds {
     every renewal in result {
-      if renewal.plan is :advised(new) {
+      if renewal.replacement is :advised(new) {
         is_sound(garden, new, renewal.row.area.shape(), renewal.due_year, today)
           and is_same_crop(renewal.row, new.stay.crop)
       }
@@ -229,7 +229,7 @@ pub fn schedule(garden: Garden, today: Date) -> List<Renewal> {
   // A row is called replaced exactly when a standing row descends from it, and the lowest is named.
   claim if succeeds {
     every renewal in result {
-      if renewal.plan is :recorded(new) {
+      if renewal.replacement is :recorded(new) {
         is_first_heir(garden.records, new, renewal.row)
       } else {
         not any new in garden.records { is_heir(garden.records, new, renewal.row) }
@@ -249,7 +249,7 @@ pub fn schedule(garden: Garden, today: Date) -> List<Renewal> {
   }
 
   // Each new row is planted in a copy of the garden, which keeps the later ones off its ground.
-  var planned = copy garden, renewals = List<Renewal>()
+  var supposed = copy garden, renewals = List<Renewal>()
   rows = garden.records.filter(record => record.is_standing_row()).sorted_by(row => row.span.from)
   prove every i in 0..rows.size {
     every j in 0..i { rows[j].number != rows[i].number }
@@ -259,12 +259,12 @@ pub fn schedule(garden: Garden, today: Date) -> List<Renewal> {
     invariant renewals.size == at and every i in 0..at { renewals[i].row == rows[i] }
 
     // The copy differs from the garden only by having more records.
-    invariant planned.rests == garden.rests
-      and planned.beds == garden.beds
-      and planned.plot == garden.plot
-      and every record in garden.records { planned.records.has(record) }
+    invariant supposed.rests == garden.rests
+      and supposed.beds == garden.beds
+      and supposed.plot == garden.plot
+      and every record in garden.records { supposed.records.has(record) }
     invariant every renewal in renewals {
-      if renewal.plan is :advised(new) { is_reserved(planned, new) }
+      if renewal.replacement is :advised(new) { is_reserved(supposed, new) }
     }
 
     invariant share_no_ground(renewals)
@@ -273,7 +273,7 @@ pub fn schedule(garden: Garden, today: Date) -> List<Renewal> {
     // Those are the new rows, so the copy rules out no other ground.
     prove every stay: Stay, patch: Rect {
       if suits(garden, stay, patch) and not is_promised(renewals, patch) {
-        suits(planned, stay, patch)
+        suits(supposed, stay, patch)
       }
     }
 
@@ -281,17 +281,17 @@ pub fn schedule(garden: Garden, today: Date) -> List<Renewal> {
     crop = Crop { ..planted, manure: garden.crop(planted.name).manure }
     due_year = row.span.from.year + garden.row_life
     if replacement_of(garden, row) is some(replacement) {
-      renewals.push(Renewal { row, due_year, plan: :recorded(replacement) })
+      renewals.push(Renewal { row, due_year, replacement: :recorded(replacement) })
     } else if first_slot(due_year, today) > last_slot {
-      renewals.push(Renewal { row, due_year, plan: :past_calendar })
-    } else if first_new_row(planned, crop, row.area.shape(), due_year, today) is some(new) {
-      _ = planned.plant(new.stay, new.spot.area)
-      renewals.push(Renewal { row, due_year, plan: :advised(new) })
+      renewals.push(Renewal { row, due_year, replacement: :past_calendar })
+    } else if first_new_row(supposed, crop, row.area.shape(), due_year, today) is some(new) {
+      _ = supposed.plant(new.stay, new.spot.area)
+      renewals.push(Renewal { row, due_year, replacement: :advised(new) })
     } else if has_room_in(garden, crop, row.area.shape(), last_slot, today) {
       // The real garden holds no promises, and any room that it ever has is there on the last day.
-      renewals.push(Renewal { row, due_year, plan: :crowded_out })
+      renewals.push(Renewal { row, due_year, replacement: :crowded_out })
     } else {
-      renewals.push(Renewal { row, due_year, plan: :nowhere })
+      renewals.push(Renewal { row, due_year, replacement: :nowhere })
     }
   }
 
@@ -302,7 +302,7 @@ pub fn schedule(garden: Garden, today: Date) -> List<Renewal> {
 pub data Setback { row: Record, was: Date, now: Date? }
 
 fn Renewal.advised_day(self) -> Date? {
-  if @plan is :advised(new) { new.stay.span.from } else { none }
+  if @replacement is :advised(new) { new.stay.span.from } else { none }
 }
 
 // What some new plantings would cost the schedule, in its order. They may be rows themselves, so a
@@ -319,7 +319,7 @@ pub fn setbacks(garden: Garden, planted: Garden, today: Date) -> List<Setback> {
 }
 
 // Only a file that was edited by hand should break this.
-spec fn can_be_planned(garden: Garden) -> Bool {
+spec fn can_be_scheduled(garden: Garden) -> Bool {
   (every _, bed in garden.beds { garden.plot.has_room_for(bed) })
     and every record in garden.records {
       if is_standing(record) and record.event is :planting(planted) {
@@ -363,19 +363,19 @@ spec fn is_first_heir(records: [Record], new: Record, old_row: Record) -> Bool {
 
 spec fn is_promised(renewals: [Renewal], patch: Rect) -> Bool {
   any renewal in renewals {
-    renewal.plan is :advised(new) and new.spot.area.overlaps(patch)
+    renewal.replacement is :advised(new) and new.spot.area.overlaps(patch)
   }
 }
 
 // Whether the row has a replacement by every August with room that the earlier rows left over.
 spec fn misses_no_room(garden: Garden, earlier: [Renewal], renewal: Renewal, today: Date) -> Bool {
-  renewal.plan is :recorded(_) or every stay: Stay, patch: Rect {
+  renewal.replacement is :recorded(_) or every stay: Stay, patch: Rect {
     if renewal.row.event is :planting(crop)
-        and is_in_season(stay, crop.family, renewal.due_year, today)
+        and is_timely(stay, crop.family, renewal.due_year, today)
         and is_in_a_bed(garden, patch, renewal.row.area.shape())
         and suits(garden, stay, patch)
         and not is_promised(earlier, patch) {
-      renewal.plan is :advised(new) and new.stay.span.from <= stay.span.from
+      renewal.replacement is :advised(new) and new.stay.span.from <= stay.span.from
     }
   }
 }
@@ -386,12 +386,12 @@ spec fn gives_true_reason(garden: Garden, renewal: Renewal, today: Date) -> Bool
   :planting(crop) = renewal.row.event else return false
   is_too_late = renewal.due_year > 9999 or (today.year == 9999 and today.month > 8)
   has_room = any stay: Stay, patch: Rect {
-    is_in_season(stay, crop.family, renewal.due_year, today)
+    is_timely(stay, crop.family, renewal.due_year, today)
       and is_in_a_bed(garden, patch, renewal.row.area.shape())
       and suits(garden, stay, patch)
   }
 
-  match renewal.plan {
+  match renewal.replacement {
     :advised(_) | :recorded(_) => true
     :crowded_out => has_room
     :nowhere => not has_room and not is_too_late
@@ -399,8 +399,8 @@ spec fn gives_true_reason(garden: Garden, renewal: Renewal, today: Date) -> Bool
   }
 }
 
-spec fn is_reserved(planned: Garden, new: NewRow) -> Bool {
-  any record in planned.records {
+spec fn is_reserved(supposed: Garden, new: NewRow) -> Bool {
+  any record in supposed.records {
     record.is_planting() and record.area == new.spot.area and record.span.until is none
   }
 }
@@ -408,7 +408,7 @@ spec fn is_reserved(planned: Garden, new: NewRow) -> Bool {
 spec fn share_no_ground(renewals: [Renewal]) -> Bool {
   every i in 0..renewals.size {
     every j in 0..i {
-      if renewals[i].plan is :advised(one) and renewals[j].plan is :advised(other) {
+      if renewals[i].replacement is :advised(one) and renewals[j].replacement is :advised(other) {
         not one.spot.area.overlaps(other.spot.area)
       }
     }

@@ -7,14 +7,15 @@ import system { FakeDisk }
 import time { Date }
 import ./calendar { Span }
 import ./command_line { Command, TroubleOptions, When }
+import ./commands
 import ./garden { Garden }
 import ./ground { Rect, Shape }
 import ./name { Name }
-import ./ranking { Spot }
+import ./ranking
+import ./spot { Spot }
 import ./stay { Stay }
 import ./strawberries { NewRow }
 import ./troubles { Trouble }
-import ./commands
 
 const side = 5
 const for_ever = 1000

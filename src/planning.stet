@@ -3,10 +3,11 @@ import ./garden { Garden }
 import ./ground { Rect, Shape }
 import ./matching
 import ./name { Name }
-import ./ranking { Spot, is_offered }
+import ./ranking { is_offered }
 import ./record { Record }
 import ./refusal { Refusal }
 import ./rotation { suits }
+import ./spot { Spot }
 import ./stay { Stay }
 
 // A wish whose crop and days have been worked out. With no shape, it wants a whole bed.

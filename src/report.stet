@@ -4,9 +4,10 @@ import unicode
 import ./garden { Garden }
 import ./ground { Rect, Shape }
 import ./planning { Answer }
-import ./ranking { Spot }
+import ./ranking
 import ./record { Record }
 import ./rotation { Obstacle, Spoiled }
+import ./spot { Spot }
 import ./stay { Stay }
 import ./strawberries { Renewal, Setback }
 

@@ -5,9 +5,11 @@ import ./crops { Crop }
 import ./garden { Garden }
 import ./ground { Rect, Shape }
 import ./name { Name }
-import ./ranking { Spot, is_in_a_bed, is_patch_of }
+import ./patch_search { is_patch_of }
+import ./ranking { is_in_a_bed }
 import ./record { Record }
 import ./rotation { suits }
+import ./spot { Spot }
 import ./stay { Stay }
 
 const planting_month = 8

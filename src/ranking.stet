@@ -8,39 +8,25 @@ import ./soil { Soil }
 import ./spot { Spot, assess }
 import ./stay { Stay }
 
+// Whether the place suits the crop, and is the whole bed or a patch of it with the shape.
+pub spec fn is_offered(garden: Garden, stay: Stay, shape: Shape?, bed: Name, place: Rect) -> Bool {
+  suits(garden, stay, place)
+    and garden.beds.get(bed) is some(area)
+    and if shape is some(wanted) { is_patch_of(place, area, wanted) } else { place == area }
+}
+
 // The beds that suit the crop, best first. Given a shape, it's the best such patch in each bed.
 pub fn rank(garden: Garden, stay: Stay, shape: Shape? = none) -> List<Spot> {
   claim if garden.rests.has(stay.crop.family) { succeeds }
   claim if succeeds {
-    every spot in result { suits(garden, stay, spot.area) }
+    every spot in result { is_offered(garden, stay, shape, spot.bed, spot.area) }
   }
 
+  // A bed is only left out if it has no place to offer.
   claim if succeeds {
-    every spot in result {
-      garden.beds.get(spot.bed) is some(area)
-        and if shape is some(wanted) {
-          is_patch_of(spot.area, area, wanted)
-        } else {
-          spot.area == area
-        }
-    }
-  }
-
-  claim if succeeds and shape is none {
-    every bed, area in garden.beds {
-      if suits(garden, stay, area) {
+    every bed: Name, place: Rect {
+      if is_offered(garden, stay, shape, bed, place) {
         any spot in result { spot.bed == bed }
-      }
-    }
-  }
-
-  // A bed is only left out if it has no patch of that size for the crop.
-  claim if succeeds and shape is some(wanted) {
-    every bed, area in garden.beds {
-      every patch: Rect {
-        if is_patch_of(patch, area, wanted) and suits(garden, stay, patch) {
-          any spot in result { spot.bed == bed }
-        }
       }
     }
   }
@@ -58,17 +44,6 @@ pub fn rank(garden: Garden, stay: Stay, shape: Shape? = none) -> List<Spot> {
   spots.sorted_by(spot => (spot.demerit(stay.crop.manure), spot.bed))
 }
 
-pub spec fn is_in_a_bed(garden: Garden, patch: Rect, shape: Shape) -> Bool {
-  any _, bed in garden.beds { is_patch_of(patch, bed, shape) }
-}
-
-// Whether the place suits the crop, and is the whole bed or a patch of it with the shape.
-pub spec fn is_offered(garden: Garden, stay: Stay, shape: Shape?, bed: Name, place: Rect) -> Bool {
-  suits(garden, stay, place)
-    and garden.beds.get(bed) is some(area)
-    and if shape is some(wanted) { is_patch_of(place, area, wanted) } else { place == area }
-}
-
 // Some place in the bed that suits the crop, if `rank` would list the bed. It's quicker to find
 // than the best one, since manure and rested relatives only decide the order.
 pub fn some_place(garden: Garden, stay: Stay, bed: Name, shape: Shape?) -> Rect? {
@@ -82,6 +57,10 @@ pub fn some_place(garden: Garden, stay: Stay, bed: Name, shape: Shape?) -> Rect?
   soil = Soil { ..Soil.under(garden, stay, area), manured: [], relatives: [] }
   if shape is some(wanted) { return best_patch(soil, bed, area, wanted, :ignores)?.area }
   if soil.is_clear(area) { area } else { none }
+}
+
+pub spec fn is_in_a_bed(garden: Garden, patch: Rect, shape: Shape) -> Bool {
+  any _, bed in garden.beds { is_patch_of(patch, bed, shape) }
 }
 
 // Whether some bed has a patch for the crop.

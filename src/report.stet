@@ -7,9 +7,10 @@ import ./planning { Answer }
 import ./ranking
 import ./record { Record }
 import ./rotation { Obstacle, Spoiled }
+import ./setbacks { Setback }
 import ./spot { Spot }
 import ./stay { Stay }
-import ./strawberries { Renewal, Setback }
+import ./strawberries { Renewal }
 
 // Lines the rows up in columns, indented under a heading.
 fn section(heading: Str, rows: [List<Text>]) -> Text {
@@ -209,6 +210,6 @@ pub fn plan(garden: Garden, answers: [Answer], today: Date) -> Text {
   var output = ""
   if not placed.is_empty() { output += section("Plan:", placed) }
   if not others.is_empty() { output += section("No place:", others) }
-  setbacks = strawberries.setbacks(garden, planning.as_planned(garden, answers), today)
-  output + setbacks.map(setback => setback_warning(setback)).join("")
+  costs = setbacks.find(garden, planning.as_planned(garden, answers), today)
+  output + costs.map(setback => setback_warning(setback)).join("")
 }

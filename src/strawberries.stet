@@ -1,7 +1,7 @@
 // Schedules when and where each strawberry row is replaced. New rows go in during August.
 import time { Date }
-import ./calendar
 import ./crops { Crop }
+import ./descent { is_first_heir, is_heir, is_standing, replacement_of }
 import ./garden { Garden }
 import ./ground { Rect, Shape }
 import ./name { Name }
@@ -164,32 +164,6 @@ fn first_new_row(garden: Garden, crop: Crop, shape: Shape, due_year: Int, today:
   new_row_in(garden, crop, shape, soon_enough, today)
 }
 
-// The standing row with the lowest number that descends from this one, through any removed rows.
-fn replacement_of(garden: Garden, row: Record) -> Record? {
-  claim if result is some(new) {
-    is_first_heir(garden.records, new, row)
-  } else {
-    not any new in garden.records { is_heir(garden.records, new, row) }
-  }
-
-  // A row is recorded after the one that it replaces, so one pass finds the whole line.
-  var line = Set.of([row.number])
-  for at, record in garden.records {
-    invariant every number: Int {
-      line.has(number)
-        == (number == row.number
-          or (1 <= number <= at and descends_from(garden.records, number - 1, row)))
-    }
-
-    if record.is_row() and record.replaces is some(parent) and line.has(parent) {
-      if record.is_standing_row() { return record }
-      line.add(record.number)
-    }
-  }
-
-  none
-}
-
 // A renewal for every standing row. The oldest rows choose first.
 pub fn schedule(garden: Garden, today: Date) -> List<Renewal> {
   claim if can_be_scheduled(garden) { succeeds }
@@ -300,26 +274,6 @@ pub fn schedule(garden: Garden, today: Date) -> List<Renewal> {
   renewals
 }
 
-// A replacement that would go in later than it's advised to now, or on no day at all.
-pub data Setback { row: Record, was: Date, now: Date? }
-
-fn Renewal.advised_day(self) -> Date? {
-  if @replacement is :advised(new) { new.stay.span.from } else { none }
-}
-
-// What some new plantings would cost the schedule, in its order. They may be rows themselves, so a
-// row's position can differ between the two schedules.
-pub fn setbacks(garden: Garden, planted: Garden, today: Date) -> List<Setback> {
-  after = schedule(planted, today)
-  schedule(garden, today).filter_map(renewal => {
-    was = try renewal.advised_day()
-    same_row =
-      after.first_where(other => other.row == renewal.row) else panic("a planting removes no row")
-    now = same_row.advised_day()
-    if calendar.is_before(was, now) { Setback { row: renewal.row, was, now } } else { none }
-  })
-}
-
 // Only a file that was edited by hand should break this.
 spec fn can_be_scheduled(garden: Garden) -> Bool {
   (every _, bed in garden.beds { garden.plot.has_room_for(bed) })
@@ -328,39 +282,6 @@ spec fn can_be_scheduled(garden: Garden) -> Bool {
         garden.rests.has(planted.family) and any crop in garden.crops { crop.name == planted.name }
       }
     }
-}
-
-// A strawberry row that nobody has removed or struck out.
-spec fn is_standing(record: Record) -> Bool {
-  record.event is :planting(crop)
-    and crop.habit is :strawberry
-    and record.span.until is none
-    and not record.is_struck
-}
-
-// Whether this is a row that replaces the old one, or replaces an earlier row that descends from
-// it.
-spec fn descends_from(records: [Record], at: Int, old_row: Record) -> Bool {
-  decreases at
-
-  if not (0 <= at < records.size) { return false }
-  record = records[at]
-  not record.is_struck
-    and record.event is :planting(crop)
-    and crop.habit is :strawberry
-    and record.replaces is some(parent)
-    and (parent == old_row.number
-      or (1 <= parent <= at and descends_from(records, parent - 1, old_row)))
-}
-
-spec fn is_heir(records: [Record], new: Record, old_row: Record) -> Bool {
-  is_standing(new) and descends_from(records, new.number - 1, old_row)
-}
-
-spec fn is_first_heir(records: [Record], new: Record, old_row: Record) -> Bool {
-  records.has(new) and is_heir(records, new, old_row) and every other in records {
-    other.number >= new.number or not is_heir(records, other, old_row)
-  }
 }
 
 spec fn is_promised(renewals: [Renewal], patch: Rect) -> Bool {

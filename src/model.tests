@@ -5,6 +5,7 @@ import io
 import json
 import system { FakeDisk }
 import time { Date }
+import ./august_search { NewRow }
 import ./calendar { Span }
 import ./command_line { Command, TroubleOptions, When }
 import ./commands
@@ -14,7 +15,7 @@ import ./name { Name }
 import ./ranking
 import ./spot { Spot }
 import ./stay { Stay }
-import ./strawberries { NewRow }
+import ./strawberries
 import ./troubles { Trouble }
 
 const side = 5

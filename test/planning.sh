@@ -1,33 +1,28 @@
 #!/bin/sh
 # Plans twenty wishes on thirty beds with thirty years of records, four plantings to a bed each year.
 set -eu
+. "$(dirname "$0")/helpers.sh"
 
 "$PROGRAM" init 40x40
 for bed in $(seq 0 29); do
   "$PROGRAM" bed draw "bed$bed" "$((bed % 10 * 3)),$((bed / 10 * 10)),2x8" > /dev/null
 done
 
-sed '/"records"/,$d' garden.json > settings
 awk 'BEGIN {
   split("potato cabbage pea onion carrot beet lettuce", crops)
   split("nightshade brassica legume onion carrot beet aster", families)
-  print "\"records\":["
   for (year = 1997; year < 2027; year++) {
     for (cell = 0; cell < 120; cell++) {
       bed = int(cell / 4)
       kind = (bed + year) % 7 + 1
       shift = (year * 7 + cell) % 20 / 100
-      printf "%s{\"number\":%d,\"event\":{\"planting\":{\"name\":\"%s\",\"family\":\"%s\",",
-        count ? "," : "", count + 1, crops[kind], families[kind]
-      printf "\"habit\":\"annual\",\"manure\":\"ignores\"}},\"area\":\"%.2f,%.2f,1.8x1.8\",",
-        bed % 10 * 3 + shift, int(bed / 10) * 10 + cell % 4 * 2 + shift
-      printf "\"span\":{\"from\":\"%d-05-10\",\"until\":\"%d-09-20\"}}\n", year, year
-      count++
+      x = bed % 10 * 3 + shift
+      y = int(bed / 10) * 10 + cell % 4 * 2 + shift
+      area = sprintf("%.2f,%.2f,1.8x1.8", x, y)
+      print area, year "-05-10", year "-09-20", crops[kind], families[kind], "annual"
     }
   }
-  print "]}"
-}' > records
-cat settings records > garden.json
+}' | write_records
 
 # Expects this many of the wishes to get a place. It takes about a second.
 places() {

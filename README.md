@@ -4,9 +4,11 @@
 
 Build it with `stet build`, and copy `tmp/main` to a folder on your PATH as `garden`. It keeps everything in `garden.json` in the current folder, or in the file that `--file` names.
 
-## Using it
+## Finding a place for a crop
 
 A rectangle is `X,Y,WIDTHxLENGTH`, in metres east and north of the plot's south-west corner. A place is a rectangle or a bed's name. Dates default to today, so in winter give `--on` the day that you mean to plant.
+
+In an empty folder, these commands draw three beds, record some of their past, move one of them, and ask where potatoes can go:
 
     garden init 20x30
     garden bed draw gate 0,0,2x4
@@ -31,6 +33,12 @@ The gate bed has moved, but half of it is still on the old potato ground:
       fence  taken by #3 currant at 5,9,1x1, from 2012-09-20, and 1 more
       gate   resting until 2029-01-01 after #1 potato at 0,0,2x4, 2024-05-10 to 2025-01-01
 
+Places that are free, healthy and rested are ranked by fresh manure, which some crops like and others dislike, and then by the longest rest. The built-in rest periods are only rules of thumb, so set your own.
+
+Until you record its harvest, an annual is taken to hold its ground to the New Year after its season. One that goes in from October on, or a winter crop such as garlic from August on, belongs to the next year's season. Bushes and strawberries hold their ground until you remove them.
+
+## Other commands
+
 | To | Run |
 |-|-|
 | see what happened on some ground, with each record's number | `garden history gate` |
@@ -51,12 +59,12 @@ The gate bed has moved, but half of it is still on the old potato ground:
 
 `garden --help` lists every command. The exit code is 1 if a command is refused, 2 if it's mistyped, and 3 if the file, the time zone or the output fails. A closed pipe, as with `| head`, ends it quietly with 141.
 
-Until you record its harvest, an annual is taken to hold its ground to the New Year after its season. Bushes and strawberries hold theirs until you remove them. Places that have rested are ranked by fresh manure, which some crops like and others dislike, and then by the longest rest. The built-in rest periods are only rules of thumb, so set your own.
-
-A planting can be recorded ahead. If `garden trouble`, `garden remove` or `garden cure` then turns it against the advice, the change is saved with a warning, and the planting stays as it is:
+A planting that goes against the advice is recorded with a warning, but one that overlaps another is refused. A planting can also be recorded ahead. If `garden trouble`, `garden remove` or `garden cure` then turns it against the advice, the change is saved and the planting stays as it is, with a warning like this one:
 
     Warning: #1 cabbage at 0,0,2x2, 2027-05-10 to 2028-01-01, now goes against the advice:
       troubled by #2 clubroot (harms brassica) at 0,0,2x4, 2026-08-01 to 2033-08-01
+
+## Replacing strawberry rows
 
 `garden strawberries` gives each row's replacement the earliest August day with room, from the year that it's due, and records nothing. The oldest rows choose first, and a younger one is told if they've been promised all of its room. The schedule never counts on a standing row being dug out, even one that has its replacement. Recording the removal, with `garden remove`, frees the ground once it has rested.
 
@@ -91,45 +99,60 @@ A plan doesn't give way to the strawberry schedule, but warns of each replacemen
     Left #3 currant at 5,9,1x1, from 2012-09-20.
     Left #7 garlic at 2,6,2x2, 2027-10-01 to 2029-01-01.
 
-It takes the crops that went in before that day and still stand on it, even if you typed a later end. It leaves bushes and strawberries, wintering crops, and any crop that reaches outside the place, and lists whatever still stands there. An annual that went in from October on, or a winter crop from August on, is wintering until 1 July of the next year. From that day on it's cleared like any other. To end something that was left, use `garden remove`.
+It takes the crops that went in before that day and still stand on it, even if you typed a later end. It leaves bushes and strawberries, wintering crops, and any crop that reaches outside the place, and lists whatever still stands there. A crop that went in the year before its season is wintering until 1 July of that season, and from that day on it's cleared like any other. To end something that was left, use `garden remove`.
 
-## How far it's checked
+Green manure that's dug in during the autumn, such as rye sown in August, counts as wintering. So `clear` leaves it, and you have to use `remove`.
 
-Proved, for every garden:
-- Renaming, redrawing or erasing a bed leaves every record as it was. Only `remove`, `cure`, `strike` and `clear` change a record, and the first three change just the one that they name.
-- `remove` and `cure` change only a record's end, and move it later only to a date that was typed.
-- Clearing ends just the annual and winter crops that lie wholly in the place, went in before the day, still stand on it, and aren't wintering. That day becomes their end. It lists as left just the plantings that still hold any of that ground.
-- Clearing never ends an annual that went in from October on, or a winter crop that went in from August on, before 1 July of the next year.
-- Clearing changes nothing but plantings' ends, and never makes one later. It never changes a bush, a strawberry row, or a record with any ground outside the place. Clearing the same place again, on the same day, changes nothing.
-- No command drops a record from the garden that it saves, or changes what a record is of, its ground, its first day or its note.
-- In every garden that's read or saved, each planting that isn't struck out has the family and habit of its crop in the list. So no command saves a file that would be refused for disagreeing with its crops.
-- A place's history has every record that shares any ground with it, apart from those that were struck out.
-- No two plantings share ground on any day.
-- Every square centimetre of a recommended place is free for the crop's whole stay, is clear of troubles that harm it, and has had the gardener's full rest from its family. It also has time for that rest before any planting of the family that's recorded for later.
-- Every bed that meets those conditions is ranked. Given a size, so is every bed that has such a patch anywhere in it, running either way.
-- `trouble`, `remove` and `cure` find just the other plantings, from today on, that their record rules out now and didn't before. They turn no others against the advice, and `clear` turns none. That each one found is printed as a warning, in order of number, is only tested.
-- A bush or a strawberry row is given no end but one that the gardener records, on a day that has come. Adding or changing a crop never guesses whether it's a bush.
-- Every standing strawberry row is on the schedule once, oldest first. It counts as replaced just when a standing row descends from it by `--replaces`, through any rows that weren't struck out, and the one with the lowest number is named. A row that's recorded ahead counts as standing.
-- A new row on the schedule is the old one's crop and size, lies in a bed, meets the conditions for a recommended place, and is never on another new row's ground. It goes in on an August day that hasn't passed, no earlier than the year that it's due.
-- A new row gets the first such day with room that the rows above it have left, and has no place only if there's no such day up to the year 9999.
-- A row with no place is given the true reason: the rows above were promised all its room, no bed will have room, or the calendar ends first.
-- Every place in a plan is the whole bed or the patch that was wished for, and meets the conditions for a recommended place, counting the plan's other places as well as the records.
-- A wish has no place only if the records and the wishes above leave it none. It's told that no bed suits it just when it would have none without those wishes.
-- If no beds overlap, and the wishes have suitable places in a different bed each, every wish gets a place.
-- Recording a plan adds one planting for each wish, in order, with the plan's crop, ground and days, or else adds nothing. Without `--record`, a plan saves nothing.
+## When something goes wrong
 
-Where the proofs stop:
-- They start once the crop, the place and the dates, including today's, have been worked out, and end before the answer is printed.
+- Nothing undoes a `strike`, or makes a removed bush stand again. After such a slip, record it anew. For the bush, strike out its old record first.
+- A second `clear` can't move a harvest later, but `remove --on` can.
+- To correct a record's crop, `strike` it and `plant` it again.
+- After exit code 3 from a failing disk, the change may have been saved. Look before you type it again.
+
+The file is checked each time that it's read. It's refused, and left as it is, if it can't be read as a garden, has lost its `"records"` entry or holds overlapping plantings. So is one in which a planting's crop isn't in the list of crops, or has another family or habit there.
+
+An edit that leaves a valid garden isn't noticed, even if it deletes the last records or empties their list. A file that has lost its `"row_life"` entry reads as four years. If a family is missing from the file's rests, a command that needs its rest is refused until `garden rest --new` puts it back.
+
+## What is proved, and what is only tested
+
+What's proved holds for every garden. What's tested has been tried on examples, and often on random gardens against a slow model.
+
+### The soil's history is kept
+
+- It's proved that changing a bed changes no record, and that a place's history has every record on any of its ground that isn't struck out.
+- It's proved that no command drops a record, or changes more than its end or whether it's struck out. Only `remove`, `cure`, `strike` and `clear` change records, and only those that they name by number or by ground. An end moves later only to a date that was typed.
+- It's proved that no command saves a garden whose plantings disagree with its list of crops.
+- That a change reaches the file and reads back is only tested. The tests include crashes, power cuts, a failing disk, several commands at once and 12,000 records.
+
+### A recommended place is safe
+
+- It's proved that plantings never overlap, and that a bush or a strawberry row stays until you record its removal, on a day that has come. A new crop is never guessed to be an annual or a bush.
+- It's proved that all of a recommended place is free, is clear of harmful troubles, and has its full rest from the crop's family, both before the crop and after it. Every bed with such a place is ranked.
+- It's proved that `trouble`, `remove` and `cure` find every other planting to come that they newly rule out, and that `clear` rules out none. That they warn of just those is only tested.
+- The order of the ranking, the share of manure, the choice of the best patch, the obstacle that's named and a crop's assumed end are only tested.
+
+### Clearing takes only what it should
+
+- It's proved that `clear` ends just the crops that are described above, on the day given, and finds just what's left standing. It never touches a bush, a strawberry row, a wintering crop or ground outside the place.
+- It's proved that clearing never makes an end later, and that doing it again for the same day changes nothing.
+
+### Every strawberry row is looked after
+
+- It's proved that every standing row is on the schedule once, oldest first, and counts as replaced just when a standing row descends from it.
+- It's proved that a new row is the old one's crop and size, and gets a safe place in a bed, apart from the other new rows. It gets the first August day with room that the rows above have left, from the year that it's due and never in the past. A row with no place is told the true reason.
+- That a new row gets the best place on its day is only tested.
+
+### A plan is safe, and is recorded whole
+
+- It's proved that each place is the bed or patch that was wished for, and is safe, counting the plan's other places. A wish goes without only if the records and the wishes above leave it no room, and is told the true reason.
+- It's proved that every wish gets a place if no beds overlap and the wishes could have a different bed each.
+- It's proved that `--record` adds exactly the plan's plantings or none, and that without it nothing is saved.
+- That a wish best spares the later ones, the warnings about strawberries, that `--record` accepts a complete plan, and the speed of twenty wishes on thirty beds are only tested.
+
+### Where the proofs stop
+
+- They start once the crop, the place and the dates, including today's, are worked out, and end before the answer is printed. Reading the command line and printing are only tested.
 - They go by the ends that are on record, even assumed ones. An annual that stays past its assumed end doesn't hold its ground, unless you type a later one.
-- They take each crop's family and habit, and each trouble's families, as the garden has them.
-- They show that a command drops no record from what it saves. That its change reaches the file, and that a crash loses nothing, is only tested.
+- They take the crops, rest periods and troubles as the garden has them. The built-in ones are tested against a second list, which catches a slip but doesn't show that they're good gardening.
 - A schedule or a plan can always be worked out if every bed is on the plot, and every crop and its family are known. That the commands keep the garden that way is only tested.
-
-Only tested:
-- The order of the ranking, the share of manured ground, that a bed's patch or a new row's place is the best one, and when an unharvested annual is taken to end. These are compared with slow models that try every square, with summer and winter crops, bushes, strawberries, troubles and cures.
-- That a wish takes the place that best spares the later ones, and the highest of equals. This is compared with a slow model that tries every way to hand out the beds.
-- A plan's warnings about strawberries, that `--record` accepts a plan in which every wish has a place, and the time that twenty wishes take on thirty beds.
-- The built-in crops, rest periods and troubles, against a second list. That catches a slip, but doesn't show that they're good gardening.
-- Reading the command line, what each option does, which obstacle is named for a bed, printing the answers, and saving. That includes reading the file back, crashes, power cuts, a failing disk, several commands at once, and a garden of 12,000 records.
-
-Checked on every run: a file that can't be read as a garden, has lost its `"records"` entry, or was edited to hold overlapping plantings, is refused and left as it is. So is one in which a planting's crop isn't in the list of crops, or has another family or habit there. To correct a record's crop, `strike` it and `plant` it again. An edit that leaves a valid garden isn't noticed, even if it deletes the last records, or empties their list.
